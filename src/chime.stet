@@ -1,0 +1,46 @@
+// A chime, and the way that it's written: "E5 - C5 C5" has one word for each step of time, which
+// is the bell to strike or a dash to wait.
+import ./pitch { Pitch }
+
+// A bell rings on by itself, so a note has no length, and a chime begins and ends with a strike.
+pub data Chime { steps: List<Pitch?> }
+  where steps.size > 0 and steps[0] is not none and steps[steps.size - 1] is not none
+
+pub data Note { step: Int, pitch: Pitch }
+
+pub type NotationError = not_a_pitch(Text) | no_notes | starts_with_wait
+
+// Waits after the last note change nothing that can be heard, so they're dropped.
+pub fn parse(text: Str) -> Chime {
+  var steps = List<Pitch?>()
+  for word in text.words() {
+    if word == "-" {
+      steps.push(none)
+    } else {
+      steps.push(pitch.parse(word) else fail NotationError.not_a_pitch(word))
+    }
+  }
+
+  last = steps.find_last_where(step => step is not none) else fail NotationError.no_notes
+  if steps[0] is none { fail NotationError.starts_with_wait }
+  steps.truncate(last + 1)
+  Chime { steps }
+}
+
+pub fn Chime.notation(self) -> Text {
+  @steps.map(step => step.map(bell => pitch.name(bell)) else "-").join(" ")
+}
+
+pub fn Chime.notes(self) -> List<Note> {
+  var notes = List<Note>()
+  for step, struck in @steps {
+    if struck is some(bell) { notes.push(Note { step, pitch: bell }) }
+  }
+
+  notes
+}
+
+// A chime also counts as the beginning of an identical one.
+pub fn Chime.is_beginning_of(self, other: Chime) -> Bool {
+  @steps.size <= other.steps.size and other.steps[..@steps.size] == @steps
+}
