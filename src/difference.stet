@@ -1,0 +1,64 @@
+// Measures how different two chimes sound. Few people can name a pitch, so the measure ignores the
+// key, and looks only at the moves from each note to the next.
+import ./chime { Chime }
+
+// `gap` is in steps, and `interval` is in semitones, upward.
+pub data Move { gap: Int, interval: Int }
+
+pub type Aspect = rhythm | shape
+
+// An interval of more than this many semitones is heard as a leap.
+const widest_small_interval = 4
+
+pub fn moves(chime: Chime) -> List<Move> {
+  notes = chime.notes()
+  var found = List<Move>()
+  for i in 1..notes.size {
+    (from, to) = (notes[i - 1], notes[i])
+    found.push(Move { gap: to.step - from.step, interval: to.pitch - from.pitch })
+  }
+
+  found
+}
+
+// One gap has to be half as long again as the other before anyone would notice.
+fn rhythm_points(a: Int, b: Int) -> Int {
+  if 2 * max(a, b) >= 3 * min(a, b) { 1 } else { 0 }
+}
+
+fn is_leap(interval: Int) -> Bool { interval.abs() > widest_small_interval }
+
+fn shape_points(a: Int, b: Int) -> Int {
+  if a.sign() != b.sign() { return (a.sign() - b.sign()).abs() }
+  if is_leap(a) == is_leap(b) { 0 } else { 1 }
+}
+
+fn points(aspect: Aspect, a: Move, b: Move) -> Int {
+  match aspect {
+    :rhythm => rhythm_points(a.gap, b.gap)
+    :shape => shape_points(a.interval, b.interval)
+  }
+}
+
+// The edit distance: the fewest points that turn `a` into `b`, where adding or dropping a move
+// costs one. Comparing them place by place would overrate a tune that's only shifted by a note.
+pub fn in_aspect(aspect: Aspect, a: [Move], b: [Move]) -> Int {
+  var row = List.filled_by(b.size + 1, j => j)
+  for i in 0..a.size {
+    var diagonal = row[0]
+    row[0] = i + 1
+    for j in 0..b.size {
+      changed = diagonal + points(aspect, a[i], b[j])
+      diagonal = row[j + 1]
+      row[j + 1] = min(changed, min(row[j], row[j + 1]) + 1)
+    }
+  }
+
+  row[b.size]
+}
+
+pub fn between_moves(a: [Move], b: [Move]) -> Int {
+  in_aspect(:rhythm, a, b) + in_aspect(:shape, a, b)
+}
+
+pub fn between(a: Chime, b: Chime) -> Int { between_moves(moves(a), moves(b)) }
