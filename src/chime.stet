@@ -44,3 +44,10 @@ pub fn Chime.notes(self) -> List<Note> {
 pub fn Chime.is_beginning_of(self, other: Chime) -> Bool {
   @steps.size <= other.steps.size and other.steps[..@steps.size] == @steps
 }
+
+pub fn Chime.note_count(self) -> Int { @steps.count(step => step is not none) }
+
+// Nothing is struck before the chime begins or after it ends.
+pub fn Chime.struck_at(self, step: Int) -> Pitch? {
+  if 0 <= step < @steps.size { @steps[step] } else { none }
+}
