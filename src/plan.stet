@@ -1,0 +1,128 @@
+// The innkeeper's plan: her bells, her rooms and the chimes that they already have. README.md
+// describes the file.
+import unicode
+import ./chime { Chime }
+import ./pitch { Pitch }
+
+// The most urgent comes first.
+pub type Urgency = urgent | normal | calm
+
+// `number` is the room's place in the plan, from 1.
+pub data Room { number: Int, name: Text, urgency: Urgency, in_use: Chime? }
+
+pub type Minimum = Int where it >= 1
+
+// Outside this range, notes blur into one or no longer sound like a tune.
+pub type StepMs = Int where 20 <= it <= 2000
+
+pub const default_minimum = 4
+pub const default_step_ms = 180
+
+pub data Plan { bells: List<Pitch>, minimum: Minimum, step_ms: StepMs, rooms: List<Room> }
+
+// `line` is none if the mistake is something that the whole plan lacks.
+pub data Mistake { line: Int?, message: Text }
+
+type BadLine { message: Text }
+
+// What has been read so far.
+type Draft {
+  bells: List<Pitch>? = none,
+  minimum: Minimum? = none,
+  step_ms: StepMs? = none,
+  rooms: List<Room> = [],
+  name_keys: Set<Text> = Set(),
+}
+
+pub fn parse(text: Str) -> Plan {
+  var draft = Draft {}
+  for index, padded in text.trim_prefix("\u{feff}").lines() {
+    line = unicode.trim(padded)
+    if line.is_empty() or line.starts_with("#") { continue }
+    draft.read_line(line) catch e { fail Mistake { line: index + 1, message: e.message } }
+  }
+
+  bells = draft.bells else fail Mistake { line: none, message: "there's no \"bells:\" line" }
+  if draft.rooms.is_empty() { fail Mistake { line: none, message: "there are no rooms" } }
+  Plan {
+    bells,
+    minimum: draft.minimum else default_minimum,
+    step_ms: draft.step_ms else default_step_ms,
+    rooms: draft.rooms,
+  }
+}
+
+fn Draft.read_line(edit self, line: Str) {
+  // The last colon is the one that counts, so that a room's name may have one.
+  (before, some(after)) = line.cut_last(':') else fail unknown_line()
+  (key, value) = (unicode.trim(before), unicode.trim(after))
+  match key.lower_ascii() {
+    "bells" if @bells is none => @bells = parse_bells(value)
+    "minimum difference" if @minimum is none => @minimum = parse_minimum(value)
+    "step" if @step_ms is none => @step_ms = parse_step(value)
+    "bells" | "minimum difference" | "step" => fail BadLine { message: "\"{key}\" is given twice" }
+    else => {
+      (word, some(name)) = key.cut(' ') else fail unknown_line()
+      if word.lower_ascii() != "room" { fail unknown_line() }
+      @add_room(unicode.trim(name), value)
+    }
+  }
+}
+
+fn unknown_line() -> BadLine {
+  BadLine { message: `expected "room NAME:", "bells:", "minimum difference:" or "step:"` }
+}
+
+fn not_a_pitch(word: Str) -> BadLine {
+  BadLine { message: "\"{word}\" isn't a pitch, such as C5, F#4 or Bb5" }
+}
+
+// Returns each pitch once, from low to high.
+fn parse_bells(value: Str) -> List<Pitch> {
+  var bells = List<Pitch>()
+  for word in value.words() {
+    bells.push_unique(pitch.parse(word) else fail not_a_pitch(word))
+  }
+
+  if bells.is_empty() { fail BadLine { message: "list at least one bell" } }
+  bells.sorted()
+}
+
+fn parse_minimum(value: Str) -> Minimum {
+  if value.to_int() is some(number) and Minimum.of(number) is some(minimum) { return minimum }
+  fail BadLine { message: "the minimum difference has to be a whole number, 1 or more" }
+}
+
+fn parse_step(value: Str) -> StepMs {
+  digits = value.trim_suffix("ms").trim()
+  if digits.to_int() is some(number) and StepMs.of(number) is some(step) { return step }
+  fail BadLine { message: "the step has to be from 20 ms to 2000 ms" }
+}
+
+fn Draft.add_room(edit self, name: Str, value: Str) {
+  if name.chars.any(c => c.is_unsafe_to_print()) {
+    fail BadLine { message: "a room's name can't have a control character" }
+  }
+
+  if not @name_keys.add(unicode.name_key(name)) {
+    fail BadLine { message: "there's already a room named \"{name}\"" }
+  }
+
+  (word, notation) = value.cut(',')
+  urgency = Urgency.from_name(word.trim().lower_ascii())
+    else fail BadLine { message: "expected urgent, normal or calm, with a comma before any chime" }
+
+  var in_use: Chime? = none
+  if notation is some(written) { in_use = parse_chime(written) }
+  @rooms.push(Room { number: @rooms.size + 1, name, urgency, in_use })
+}
+
+fn parse_chime(notation: Str) -> Chime {
+  chime.parse(notation) catch e {
+    fail match e {
+      :not_a_pitch(word) => not_a_pitch(word)
+      :no_notes => BadLine { message: "expected a chime after the comma, such as E5 - C5" }
+      :starts_with_wait => BadLine { message: "a chime has to begin with a note" }
+    }
+  }
+}

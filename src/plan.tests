@@ -1,0 +1,71 @@
+test "a whole plan is read" {
+  text = """
+    # The Heron
+    Bells: G5 C5 C#5 Db5
+
+    minimum difference: 3
+    step: 200 ms
+    room Kitchen: Urgent
+      Room #4: the attic : calm, E5 - C4
+    """
+  attic = chime.parse("E5 - C4")
+  expect parse(text) == Plan {
+    bells: [60, 61, 67],
+    minimum: 3,
+    step_ms: 200,
+    rooms: [
+      Room { number: 1, name: "Kitchen", urgency: :urgent, in_use: none },
+      Room { number: 2, name: "#4: the attic", urgency: :calm, in_use: attic },
+    ],
+  }
+}
+
+test "a file from Windows is read, and the settings have defaults" {
+  plan = parse("\u{feff}bells: C5\r\nroom 1: normal\r\n")
+  expect plan.minimum == 4 and plan.step_ms == 180 and plan.rooms[0].name == "1"
+}
+
+table BadInput | line: Str                 | says: Str {
+  no_colon     | "room Bar"                | "expected \"room NAME:\""
+  no_name      | "room : calm"             | "expected \"room NAME:\""
+  unknown_key  | "bell tower: calm"        | "expected \"room NAME:\""
+  same_name    | "room CAFÉ: calm"         | "already a room named \"CAFÉ\""
+  escape       | "room a\u{1b}b: calm"     | "control character"
+  bad_urgency  | "room Bar: soon"          | "expected urgent, normal or calm"
+  no_comma     | "room Bar: calm C5 D5"    | "with a comma"
+  empty_chime  | "room Bar: calm,"         | "expected a chime"
+  leading_wait | "room Bar: calm, - C5"    | "begin with a note"
+  bad_note     | "room Bar: calm, C5 H5"   | "\"H5\" isn't a pitch"
+  bad_bell     | "bells: C5, D5"           | "\"C5,\" isn't a pitch"
+  no_bells     | "bells:"                  | "at least one bell"
+  zero_minimum | "minimum difference: 0"   | "1 or more"
+  word_minimum | "minimum difference: big" | "1 or more"
+  short_step   | "step: 19 ms"             | "from 20 ms"
+  long_step    | "step: 2001"              | "to 2000 ms"
+}
+
+test "a mistake is reported with its line" {
+  bad = each(BadInput.all)
+  _ = parse("room Café: calm\n\n{bad.line}") catch e {
+    expect e.line == 3 and e.message.contains(bad.says)
+    return
+  }
+
+  expect false
+}
+
+test "a setting can't be given twice" {
+  line = each("bells: C5", "step: 100", "minimum difference: 2")
+  expect parse("{line}\n{line}") fails Mistake { line: some(2), .. }
+}
+
+test "a plan needs bells and rooms" {
+  expect parse(each("", "bells: C5", "room A: calm")) fails Mistake { line: none, .. }
+}
+
+test "a damaged plan is read or refused, and never crashes" (position: u16, new_byte: u8?) {
+  var input = copy "bells: C5 F#5\nstep: 90 ms\nminimum difference: 2\nroom É: calm, C5 - D5".bytes
+  index = Int(position) % input.size
+  if new_byte is some(byte) { input[index] = byte } else { input.truncate(index) }
+  _ = parse(input.utf8_lossy()) catch _ {}
+}
