@@ -1,0 +1,51 @@
+fn rooms_with(chimes: [Str]) -> List<Room> {
+  var rooms = List<Room>()
+  for index, notation in chimes {
+    in_use = chime.parse(notation)
+    rooms.push(Room { number: index + 1, name: "{index + 1}", urgency: :normal, in_use })
+  }
+
+  rooms
+}
+
+fn objection_to(notation: Str, in_use: [Str], minimum: Minimum = 1) -> Objection? {
+  var board = Board(rooms_with(in_use), minimum)
+  room = Room { number: in_use.size + 1, name: "new", urgency: :normal, in_use: none }
+  objection = board.offer(room, chime.parse(notation))
+  expect board.entries.size == in_use.size + Int(objection is none)
+  objection
+}
+
+test "chimes in use are kept even if they're alike" {
+  board = Board(rooms_with(["E5 - C5", "G5 - E5"]), 9)
+  expect board.entries.map(entry => entry.chime.notation()) == ["E5 - C5", "G5 - E5"]
+}
+
+test "a chime in use can't be the beginning of another" {
+  expect Board(rooms_with(["C5 D5", "G5", "C5 D5 E5"]), 1) fails Clash { shorter: "1", longer: "3" }
+  expect Board(rooms_with(["C5 D5 E5", "C5 D5"]), 1) fails Clash { shorter: "2", longer: "1" }
+  expect Board(rooms_with(["C5 D5", "C5 D5"]), 1) fails Clash { shorter: "1", longer: "2" }
+}
+
+test "a new chime can't begin another, or begin with one" {
+  expect objection_to(each("C5 D5", "C5 D5 E5", "C5 D5 E5 - G5"), ["C5 D5 E5"]) == :beginning
+}
+
+test "a difference of exactly the minimum is enough" {
+  expect objection_to("A5 - G5 A5", ["C5 D5 E5"], minimum: 3) is none
+  expect objection_to("A5 - G5 A5", ["C5 D5 E5"], minimum: 4) == :too_close
+}
+
+test "an imitation is refused, whichever of the three chimes comes last" {
+  (quick, low, high) = ("C5 E5 G5 A5", "C5 - G5 - - D5", "D5 - - E5 - A5")
+  expect objection_to(quick, [low, high]) == :overlap
+  expect objection_to(low, [quick, high]) == :overlap
+  expect objection_to(high, [quick, low]) == :overlap
+  expect objection_to(quick, [each(low, high)]) is none
+}
+
+test "a room that rings twice mustn't imitate another" {
+  (doubled, slow) = ("C5 C5 G5 G5", "C5 - G5 - - - D5")
+  expect objection_to(doubled, [slow]) == :overlap
+  expect objection_to(slow, [doubled]) == :overlap
+}
