@@ -44,7 +44,7 @@ pub fn Board.offer(edit self, room: Room, candidate: Chime) -> Objection? {
 
   if shares_beginning(@entries, candidate) { return :beginning }
   if is_too_close(@entries, candidate, @minimum) { return :too_close }
-  if is_imitated(@entries, candidate) or helps_imitate(@entries, candidate) { return :overlap }
+  if helps_imitate(@entries, candidate) or is_imitated(@entries, candidate) { return :overlap }
   @entries.push(Entry { room, chime: candidate })
   none
 }

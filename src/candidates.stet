@@ -79,11 +79,11 @@ fn tune(gaps: [Int], melody: [Pitch]) -> Chime {
 
 // Bells ring on into each other, so neighboring notes are heard as a chord too.
 table awkwardness_of_interval(semitones: Int) -> Int {
-  0 or 2 or 3 or 4 or 5 or 7 => 1
-  8 or 9 or 12               => 2
-  1 or 10                    => 3
-  6 or 11                    => 5
-  else                       => 6
+  2 or 3 or 4 or 5 or 7 => 1
+  0 or 8 or 9 or 12     => 2
+  1 or 10               => 3
+  6 or 11               => 5
+  else                  => 6
 }
 
 // Lower is easier to hum and to remember: few notes, and no harsh or wide intervals.

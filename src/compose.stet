@@ -1,0 +1,90 @@
+// Chooses a chime for each room that needs one. The most urgent rooms choose first, and each takes
+// the best candidate that the board accepts. A choice is never taken back.
+import random
+import ./board { Board, Objection }
+import ./candidates
+import ./chime { Chime }
+import ./difference { Move }
+import ./plan { Plan, Room, Urgency }
+
+// What became of the candidates for one urgency.
+pub data Tally {
+  tried: Int,
+  is_complete: Bool,
+  beginning: Int = 0,
+  too_close: Int = 0,
+  overlap: Int = 0,
+}
+
+pub data LeftOut { room: Room, tally: Tally }
+pub data Composition { board: Board, left_out: List<LeftOut> }
+
+// `nearest` is the difference from the closest chime on the board.
+type Candidate { tune: Chime, moves: List<Move>, awkwardness: Int, nearest: Int }
+
+// The candidates that haven't been used or refused. The board only grows, so a tune that's refused
+// once would be refused again. `compared` is how many of the board's entries `nearest` covers.
+type Pool { waiting: List<Candidate>, compared: Size, tally: Tally }
+
+// Beyond this much over the minimum, more difference isn't worth a longer or clumsier tune.
+const ample_margin = 2
+
+// `per_rhythm` limits the search. It's how many melodies to try in each rhythm.
+pub fn compose(plan: Plan, seed: Int, per_rhythm: Size) -> Composition {
+  var board = Board(plan.rooms, plan.minimum), left_out = List<LeftOut>()
+  for urgency in Urgency.all {
+    rooms = plan.rooms.filter(room => room.urgency == urgency and room.in_use is none)
+    if rooms.is_empty() { continue }
+    var rng = random.stream(seed, Int(urgency))
+    var pool = Pool(candidates.generate(urgency, plan.bells, per_rhythm, edit rng))
+    for room in rooms {
+      if not pool.place(room, edit board) { left_out.push(LeftOut { room, tally: pool.tally }) }
+    }
+  }
+
+  Composition { board, left_out }
+}
+
+fn Pool.new(generated: candidates.Candidates) -> Pool {
+  waiting = generated.tunes.map(tune => {
+    moves = difference.moves(tune)
+    Candidate { tune, moves, awkwardness: candidates.awkwardness(moves), nearest: Int.max_value() }
+  })
+
+  tally = Tally { tried: waiting.size, is_complete: generated.is_complete }
+  Pool { waiting, compared: 0, tally }
+}
+
+// Returns false if the board refused every candidate.
+fn Pool.place(edit self, room: Room, edit board: Board) -> Bool {
+  @rank(board)
+  while @waiting.pop() is some(candidate) {
+    objection = board.offer(room, candidate.tune) else return true
+    @tally.count(objection)
+  }
+
+  false
+}
+
+// Sorts the candidates so that the best is last: the most distinct, and then the most pleasant.
+fn Pool.rank(edit self, board: Board) {
+  for entry in board.entries[@compared..] {
+    moves = difference.moves(entry.chime)
+    for edit candidate in @waiting {
+      candidate.nearest = min(candidate.nearest, difference.between_moves(candidate.moves, moves))
+    }
+  }
+
+  @compared = board.entries.size
+  @waiting.sort_by(candidate => {
+    (min(candidate.nearest - board.minimum, ample_margin), -candidate.awkwardness)
+  })
+}
+
+fn Tally.count(edit self, objection: Objection) {
+  match objection {
+    :beginning => @beginning += 1
+    :too_close => @too_close += 1
+    :overlap => @overlap += 1
+  }
+}

@@ -1,0 +1,84 @@
+import ./overlap
+import ./samples { Tune }
+
+fn composed(text: Str, seed: Int = 1) -> Composition { compose(plan.parse(text), seed, 10) }
+
+fn names(entries: [board.Entry]) -> List<Text> { entries.map(entry => entry.room.name) }
+
+const small_inn = """
+  bells: C5 D5 E5 G5 A5
+  room Garden: calm
+  room Snug: normal
+  room Door: normal, E5 - C5
+  room Kitchen: urgent
+  """
+
+test "chimes in use come first, and then the most urgent rooms" {
+  result = composed(small_inn)
+  expect names(result.board.entries) == ["Door", "Kitchen", "Snug", "Garden"]
+  expect result.left_out.is_empty()
+}
+
+test "a seed repeats its chimes, and another seed gives others" {
+  expect composed(small_inn, 7).board.entries == composed(small_inn, 7).board.entries
+  expect composed(small_inn, 7).board.entries != composed(small_inn, 8).board.entries
+}
+
+test "a room is left out only once every candidate has been refused" {
+  result = composed("bells: C5\nminimum difference: 99\nroom A: calm\nroom B: urgent")
+  expect names(result.board.entries) == ["B"]
+  [LeftOut { room, tally }] = result.left_out else panic("one room should be left out")
+  expect room.name == "A" and tally.is_complete and tally.too_close == tally.tried
+}
+
+test "a bell that's a call by itself isn't used in a new chime" {
+  result = composed("bells: C5 E5 G5\nroom Bar: calm, E5\nroom A: urgent\nroom B: normal")
+  expect result.left_out.is_empty()
+  expect result.board.entries[1..].all(entry => not entry.chime.steps.has(64))
+}
+
+type Rooms = List<(Urgency, Tune?)> where 1 <= it.size <= 7
+type SmallMinimum = Int where 1 <= it <= 7
+
+test "every rule holds for any small inn" (rooms: Rooms, minimum: SmallMinimum, seed: u8) {
+  var text = "bells: C5 E5 A5\nminimum difference: {minimum}\n"
+  for index, (urgency, tune) in rooms {
+    text += "room {index}: {urgency.name}{tune.map(given => ", " + given.notation()) else ""}\n"
+  }
+
+  result = compose(plan.parse(text), seed, 2) catch board.Clash { shorter, longer } {
+    written = [shorter, longer].map(name => rooms[name.to_int() else -1].1?.notation() else "?")
+    expect shorter != longer and written[1].starts_with(written[0])
+    return
+  }
+
+  entries = result.board.entries
+  for index, (_, tune) in rooms {
+    given = entries.filter(entry => entry.room.name == "{index}").map(entry => entry.chime)
+    expect given.size + result.left_out.count(left => left.room.name == "{index}") == 1
+    if tune is some(in_use) { expect given == [in_use.chime()] }
+  }
+
+  for left in result.left_out {
+    used = entries.count(entry => entry.is_new() and entry.room.urgency == left.room.urgency)
+    refused = left.tally.beginning + left.tally.too_close + left.tally.overlap
+    expect used + refused == left.tally.tried
+  }
+
+  for i, entry in entries {
+    expect entry.chime.notes().all(note => note.pitch is 60 | 64 | 69)
+    for j, other in entries {
+      if i == j { continue }
+      expect not other.chime.notation().starts_with(entry.chime.notation())
+      if entry.is_new() {
+        expect difference.between(entry.chime, other.chime) >= minimum
+      }
+
+      for k, third in entries {
+        if k != i and (entry.is_new() or other.is_new() or third.is_new()) {
+          expect overlap.imitation(entry.chime, other.chime, third.chime) is none
+        }
+      }
+    }
+  }
+}
