@@ -1,5 +1,5 @@
 // Chooses a chime for each room that needs one. The most urgent rooms choose first, and each takes
-// the best candidate that the board accepts. A choice is never taken back.
+// the best candidate that the board accepts.
 import random
 import ./board { Board, Objection }
 import ./candidates
@@ -19,6 +19,9 @@ pub data Tally {
 pub data LeftOut { room: Room, tally: Tally }
 pub data Composition { board: Board, left_out: List<LeftOut> }
 
+// Short tunes are easier to learn, but they're easier to imitate too, and so crowd others out.
+type Aim = pleasant | roomy
+
 // `nearest` is the difference from the closest chime on the board.
 type Candidate { tune: Chime, moves: List<Move>, awkwardness: Int, nearest: Int }
 
@@ -31,6 +34,19 @@ const ample_margin = 2
 
 // `per_rhythm` limits the search. It's how many melodies to try in each rhythm.
 pub fn compose(plan: Plan, seed: Int, per_rhythm: Size) -> Composition {
+  pleasant = attempt(plan, :pleasant, seed, per_rhythm)
+  if pleasant.left_out.is_empty() { return pleasant }
+  roomy = attempt(plan, :roomy, seed, per_rhythm)
+  if roomy.shortfall() < pleasant.shortfall() { roomy } else { pleasant }
+}
+
+// How many rooms of each urgency are left out. In a comparison, the most urgent decide.
+fn Composition.shortfall(self) -> List<Int> {
+  Urgency.all.map(urgency => @left_out.count(left => left.room.urgency == urgency))
+}
+
+// Within an attempt, a choice is never taken back.
+fn attempt(plan: Plan, aim: Aim, seed: Int, per_rhythm: Size) -> Composition {
   var board = Board(plan.rooms, plan.minimum), left_out = List<LeftOut>()
   for urgency in Urgency.all {
     rooms = plan.rooms.filter(room => room.urgency == urgency and room.in_use is none)
@@ -38,7 +54,9 @@ pub fn compose(plan: Plan, seed: Int, per_rhythm: Size) -> Composition {
     var rng = random.stream(seed, Int(urgency))
     var pool = Pool(candidates.generate(urgency, plan.bells, per_rhythm, edit rng))
     for room in rooms {
-      if not pool.place(room, edit board) { left_out.push(LeftOut { room, tally: pool.tally }) }
+      if not pool.place(room, aim, edit board) {
+        left_out.push(LeftOut { room, tally: pool.tally })
+      }
     }
   }
 
@@ -56,8 +74,8 @@ fn Pool.new(generated: candidates.Candidates) -> Pool {
 }
 
 // Returns false if the board refused every candidate.
-fn Pool.place(edit self, room: Room, edit board: Board) -> Bool {
-  @rank(board)
+fn Pool.place(edit self, room: Room, aim: Aim, edit board: Board) -> Bool {
+  @rank(aim, board)
   while @waiting.pop() is some(candidate) {
     objection = board.offer(room, candidate.tune) else return true
     @tally.count(objection)
@@ -66,8 +84,8 @@ fn Pool.place(edit self, room: Room, edit board: Board) -> Bool {
   false
 }
 
-// Sorts the candidates so that the best is last: the most distinct, and then the most pleasant.
-fn Pool.rank(edit self, board: Board) {
+// Sorts the candidates so that the best is last.
+fn Pool.rank(edit self, aim: Aim, board: Board) {
   for entry in board.entries[@compared..] {
     moves = difference.moves(entry.chime)
     for edit candidate in @waiting {
@@ -76,9 +94,14 @@ fn Pool.rank(edit self, board: Board) {
   }
 
   @compared = board.entries.size
-  @waiting.sort_by(candidate => {
-    (min(candidate.nearest - board.minimum, ample_margin), -candidate.awkwardness)
-  })
+  @waiting.sort_by(candidate => candidate.merit(aim, board.minimum))
+}
+
+fn Candidate.merit(self, aim: Aim, minimum: Int) -> (Int, Int, Int) {
+  match aim {
+    :pleasant => (min(@nearest - minimum, ample_margin), -@awkwardness, 0)
+    :roomy => (@nearest, @moves.size, -@awkwardness)
+  }
 }
 
 fn Tally.count(edit self, objection: Objection) {

@@ -37,6 +37,14 @@ test "a bell that's a call by itself isn't used in a new chime" {
   expect result.board.entries[1..].all(entry => not entry.chime.steps.has(64))
 }
 
+test "longer tunes are used if that leaves fewer rooms out" {
+  var text = "bells: C5 E5 G5\nminimum difference: 8\n"
+  for number in 0..3 { text += "room {number}: urgent\n" }
+  inn = plan.parse(text)
+  expect attempt(inn, :pleasant, 1, 100).left_out.size == 1
+  expect compose(inn, 1, 100).left_out.is_empty()
+}
+
 type Rooms = List<(Urgency, Tune?)> where 1 <= it.size <= 7
 type SmallMinimum = Int where 1 <= it <= 7
 
