@@ -86,3 +86,12 @@ fn helps_imitate(entries: [Entry], candidate: Chime) -> Bool {
 
   false
 }
+
+// The entries in the order of the plan.
+pub fn Board.in_room_order(self) -> List<Entry> { @entries.sorted_by(entry => entry.room.number) }
+
+// The other entry whose chime is most like this one's, or none if there's no other.
+pub fn Board.closest_to(self, entry: Entry) -> Entry? {
+  others = @entries.filter(other => other.room.number != entry.room.number)
+  others.min_by(other => difference.between(entry.chime, other.chime))
+}

@@ -1,0 +1,100 @@
+// What the innkeeper is told: each room's chime, how near it comes to another, any doubts about the
+// chimes in use, and the rooms that are left without one.
+import unicode
+import ./board { Board, Entry }
+import ./compose { Composition, LeftOut, Tally }
+import ./difference
+import ./overlap
+
+pub fn text(composition: Composition, step_ms: Int) -> Text {
+  sections = [
+    chime_table(composition.board),
+    warnings(composition.board, step_ms),
+    left_out_list(composition.left_out),
+  ]
+  sections.filter(section => not section.is_empty()).join("\n")
+}
+
+fn chime_table(board: Board) -> Text {
+  if board.entries.is_empty() { return "" }
+  var rows: List<List<Text>> = [["Room", "Urgency", "Status", "Chime", "Most like", "Difference"]]
+  for entry in board.in_room_order() {
+    status = if entry.is_new() { "new" } else { "kept" }
+    var row: List<Text> = [entry.room.name, entry.room.urgency.name, status, entry.chime.notation()]
+    if board.closest_to(entry) is some(other) {
+      row.append([other.room.name, difference_text(entry, other)])
+    }
+
+    rows.push(row)
+  }
+
+  unicode.format_table(rows, [])
+}
+
+fn difference_text(entry: Entry, other: Entry) -> Text {
+  (a, b) = (difference.moves(entry.chime), difference.moves(other.chime))
+  (rhythm, shape) = (difference.in_aspect(:rhythm, a, b), difference.in_aspect(:shape, a, b))
+  "{rhythm + shape} (rhythm {rhythm}, shape {shape})"
+}
+
+// Only chimes in use can fall short, since the board refuses a new one that would.
+fn warnings(board: Board, step_ms: Int) -> Text {
+  kept = board.entries.filter(entry => not entry.is_new())
+  var lines = ""
+  for index, entry in kept {
+    for later in kept[index + 1..] {
+      if difference.between(entry.chime, later.chime) >= board.minimum { continue }
+      lines += "  {entry.room.name} and {later.room.name} differ by only "
+      lines += "{difference_text(entry, later)}.\n"
+    }
+
+    others = kept.filter(other => other.room.number != entry.room.number)
+    if first_imitation(entry, others, step_ms) is some(how) {
+      lines += "  {entry.room.name} can be imitated if {how}.\n"
+    }
+  }
+
+  if lines.is_empty() {
+    ""
+  } else {
+    "These chimes in use were kept, but may be mistaken:\n{lines}"
+  }
+}
+
+fn first_imitation(target: Entry, others: [Entry], step_ms: Int) -> Text? {
+  for index, a in others {
+    for b in others[index..] {
+      timing = overlap.imitation(target.chime, a.chime, b.chime) else continue
+      delay_ms = (timing.b_start - timing.a_start) * step_ms
+      (first, second) = if delay_ms >= 0 { (a.room, b.room) } else { (b.room, a.room) }
+      return if a.room.number == b.room.number {
+        "{first.name} rings twice, {delay_ms.abs()} ms apart"
+      } else {
+        "{second.name} rings {delay_ms.abs()} ms after {first.name}"
+      }
+    }
+  }
+
+  none
+}
+
+fn left_out_list(left_out: [LeftOut]) -> Text {
+  if left_out.is_empty() { return "" }
+  var lines = "Left without a chime:\n"
+  for same_urgency in left_out.chunks_by(left => left.room.urgency) {
+    for left in same_urgency { lines += "  {left.room.name} ({left.room.urgency.name})\n" }
+    lines += "    {tally_text(same_urgency[0].tally)}\n"
+  }
+
+  lines + "More bells, a lower minimum difference or another --seed may help.\n"
+}
+
+fn tally_text(tally: Tally) -> Text {
+  tried = if tally.is_complete { "all" } else { "a sample of" }
+  reasons: List<Text> = [
+    "{tally.too_close.with_commas()} too like another chime",
+    "{tally.overlap.with_commas()} unsafe in an overlap",
+    "{tally.beginning.with_commas()} sharing a beginning",
+  ]
+  "Tried {tried} {tally.tried.with_commas()} tunes at that pace: {reasons.join(", ")}."
+}
