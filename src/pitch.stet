@@ -39,3 +39,6 @@ expect parse(each("", "C", "H4", "C10", "C##4", "Cb0", "B#9", "é4")) is none
 test "every pitch reads back from its name" {
   for pitch in 0..120 { expect parse(name(pitch)) == pitch }
 }
+
+// Equal temperament, with A4 at 440 Hz.
+pub fn hertz(pitch: Pitch) -> F64 { 440.0 * F64(2).pow(F64(pitch - 57) / 12.0) }

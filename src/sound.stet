@@ -1,0 +1,103 @@
+// Plays chimes on synthesized bells, into a WAV file: one channel, 16 bits, 44,100 samples a
+// second.
+import math { tau }
+import ./chime { Chime }
+import ./pitch { Pitch }
+
+// A chime, and the step at which it begins.
+pub data Call { chime: Chime, start: Size }
+
+// A WAV file counts its bytes in 32 bits, which is some 13 hours.
+pub data TooLong {}
+
+const sample_rate = 44_100
+const header_bytes = 44
+const ring_samples = sample_rate * 3 / 2
+const attack_samples = 110
+const fade_samples = 11_000
+
+// Every file is scaled to this peak, so none clips and all are about as loud.
+const peak_level = 29_000.0
+
+// `ratio` is to the bell's pitch, and `seconds` is how long it takes to die away to 1/e.
+data Partial { ratio: F64, level: F64, seconds: F64 }
+
+// The fundamental is the strongest by far, so the pitch is clear. The clang is in the higher ones.
+const partials: List<Partial> = [
+  Partial { ratio: 1.0, level: 1.0, seconds: 0.28 },
+  Partial { ratio: 2.0, level: 0.3, seconds: 0.18 },
+  Partial { ratio: 2.76, level: 0.16, seconds: 0.09 },
+  Partial { ratio: 5.4, level: 0.08, seconds: 0.04 },
+]
+
+pub fn wav(calls: [Call], step_ms: Int) -> List<u8> {
+  require calls.size > 0
+
+  last_step = calls.map(call => call.start + call.chime.steps.size - 1).max() else panic("no calls")
+  length = first_sample(last_step, step_ms) + ring_samples
+  if u32.of(header_bytes + 2 * length) is none { fail TooLong {} }
+  var mix = List.filled(length, 0.0)
+  for call in calls {
+    for note in call.chime.notes() {
+      start = first_sample(call.start + note.step, step_ms)
+      strike(edit mix[start..start + ring_samples], note.pitch)
+    }
+  }
+
+  encode(mix)
+}
+
+fn first_sample(step: Int, step_ms: Int) -> Int { step * step_ms * sample_rate / 1000 }
+
+fn strike(edit out: [F64], bell: Pitch) {
+  for partial in partials {
+    hertz = pitch.hertz(bell) * partial.ratio
+    if 2.0 * hertz >= F64(sample_rate) { continue }  // It would alias to some unrelated pitch.
+
+    // A point that spirals in toward zero traces a dying sine wave.
+    angle = tau * hertz / F64(sample_rate)
+    shrink = (-1.0 / (partial.seconds * F64(sample_rate))).exp()
+    (cos, sin) = (shrink * angle.cos(), shrink * angle.sin())
+    var x = partial.level, y = 0.0
+    for at in 0..out.size {
+      out[at] += y * envelope(at)
+      (x, y) = (x * cos - y * sin, x * sin + y * cos)
+    }
+  }
+}
+
+// Softens both ends of a note, which would otherwise click.
+fn envelope(at: Int) -> F64 {
+  if at < attack_samples { return F64(at) / F64(attack_samples) }
+  left = ring_samples - at
+  if left < fade_samples { F64(left) / F64(fade_samples) } else { 1.0 }
+}
+
+fn encode(mix: [F64]) -> List<u8> {
+  var peak = 0.0
+  for sample in mix { peak = max(peak, sample.abs()) }
+
+  var out = header(2 * mix.size)
+  for sample in mix {
+    level = (sample / peak * peak_level).round().to_int() else panic("a chime is never silent")
+    out.extend(u16.wrap(level).le_bytes())  // This wraps to two's complement.
+  }
+
+  out
+}
+
+fn header(data_bytes: Int) -> List<u8> {
+  var out = copy "RIFF".bytes
+  out.put_le32(u32(header_bytes - 8 + data_bytes))
+  out.extend("WAVEfmt ")
+  out.put_le32(16)  // the size of the format's fields
+  out.put_le16(1)   // plain PCM
+  out.put_le16(1)   // channels
+  out.put_le32(sample_rate)
+  out.put_le32(2 * sample_rate)  // bytes a second
+  out.put_le16(2)                // bytes a sample
+  out.put_le16(16)               // bits a sample
+  out.extend("data")
+  out.put_le32(u32(data_bytes))
+  out
+}

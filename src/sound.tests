@@ -1,0 +1,40 @@
+import ./listening { samples_of, transcribe }
+
+fn alone(notation: Str, step_ms: Int = 180) -> List<u8> {
+  wav([Call { chime: chime.parse(notation), start: 0 }], step_ms)
+}
+
+test "the header describes the samples that follow" {
+  file = alone("A5 - A5", 250)  // The last bell is struck at 0.5 s, and rings for 1.5 s.
+  expect file.size == 44 + 2 * 88_200
+  expect file[..44] == concat([
+    "RIFF",
+    u32(file.size - 8).le_bytes(),
+    "WAVEfmt ",
+    [16, 0, 0, 0, 1, 0, 1, 0, 0x44, 0xac, 0, 0, 0x88, 0x58, 1, 0, 2, 0, 16, 0],
+    "data",
+    u32(file.size - 44).le_bytes(),
+  ])
+}
+
+test "a chime is heard note for note" {
+  notation = each("C5", "A5 A5 A5 A5", "E5 - - C5", "G5 C5 - A5 - - - E5 G5 G5")
+  step_ms = each(100, 180, 400)
+  expect transcribe(alone(notation, step_ms), step_ms) == notation
+}
+
+test "two calls are heard together" {
+  first = Call { chime: chime.parse("C5 - G5 C5"), start: 0 }
+  second = Call { chime: chime.parse("E5 - A5 E5"), start: 1 }
+  expect transcribe(wav([first, second], 180), 180) == "C5 E5 G5 C5+A5 E5"
+}
+
+test "even the extreme bells are loud, don't clip, and begin and end in silence" {
+  levels = samples_of(alone(each("C0", "B9", "C5 C5 C5 C5 C5 C5"), 20))
+  expect levels.map(level => level.abs()).max() == 29_000
+  expect levels.first() == 0 and levels.last() == 0
+}
+
+test "a sound that won't fit in a WAV file is refused" {
+  expect alone("C5" + " -".repeat(25_000) + " C5", 2000) fails TooLong {}
+}
