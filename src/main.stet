@@ -1,31 +1,51 @@
-// chimes PLAN [--seed N]
+// chimes PLAN [--out FOLDER] [--seed N]
 import cli
 import io
 import system
 import ./board
 import ./compose
+import ./outputs
 import ./plan
 import ./report
+import ./sound
 
 // Composes a call chime for every room, so that staff can tell by ear who is calling.
 data Options {
   plan: cli.File,  // the bells, the rooms and any chimes in use
+  out: cli.File?,  // save the sounds and the rest in this new or empty folder
   seed: Int = 1,   // another number gives other tunes
 }
 
-Options is cli.Cli { plan as "PLAN" }
+Options is cli.Cli { plan as "PLAN", out as "-o --out FOLDER" }
 
 // This makes up to 250,000 candidates in all, which takes about a second for a dozen rooms.
 const melodies_per_rhythm = 1000
 
 // Each failure holds the message for the user.
-type Failure = bad_plan(Text) | write_failed(Text)
+type Failure = bad_input(Text) | write_failed(Text)
 
 fn read_plan(file: cli.File) -> plan.Plan {
-  text = io.read_text(file.path()) catch e { fail Failure.bad_plan("{e}") }
+  text = io.read_text(file.path()) catch e { fail Failure.bad_input("{e}") }
   plan.parse(text) catch e {
     place = if e.line is some(line) { "{file.text()}:{line}" } else { "{file.text()}" }
-    fail Failure.bad_plan("{place}: {e.message}")
+    fail Failure.bad_input("{place}: {e.message}")
+  }
+}
+
+// Only an empty folder will do. Otherwise a sound from an earlier run could be left among the new
+// ones and be installed by mistake, or the plan itself could be overwritten.
+fn save(folder: cli.File, files: [outputs.File], step_ms: Int) {
+  path = folder.path()
+  io.make_folders(path)
+  _lock = io.lock("{path}/")
+  if not io.list_names(path).is_empty() {
+    fail Failure.bad_input("{folder.text()} isn't empty: choose a new folder for --out")
+  }
+
+  for name in outputs.folders { io.make_folders("{path}/{name}") }
+  for file in files {
+    target = path.inside(file.name) else panic("an output's name stays inside the folder")
+    io.save(target, file.content.bytes(step_ms))
   }
 }
 
@@ -33,7 +53,17 @@ fn read_plan(file: cli.File) -> plan.Plan {
 fn run(options: Options) -> Bool {
   inn = read_plan(options.plan)
   composition = compose.compose(inn, options.seed, melodies_per_rhythm) catch clash {
-    fail Failure.bad_plan(clash_text(clash))
+    fail Failure.bad_input(clash_text(clash))
+  }
+
+  if options.out is some(folder) {
+    save(folder, outputs.files(inn, composition), inn.step_ms) catch e {
+      fail match e {
+        Failure(failure) => failure
+        io.Error(reason) => Failure.write_failed("the output is incomplete: {reason}")
+        sound.TooLong(_) => Failure.write_failed("a chime is too long for a WAV file")
+      }
+    }
   }
 
   io.with_stdout(add => add(report.text(composition, inn.step_ms))) catch e {
@@ -56,7 +86,7 @@ fn main() -> u8 {
   options = cli.read<Options>("chimes") catch e { return cli.report(e) }
   is_complete = run(options) catch failure {
     return match failure {
-      :bad_plan(message) => report_error(2, message)
+      :bad_input(message) => report_error(2, message)
       :write_failed(message) => report_error(3, message)
     }
   }

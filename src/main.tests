@@ -1,6 +1,7 @@
 // These tests run the real main on a simulated machine. Their plans have few bells, to keep the
 // search short.
-import server/scenarios { CommandResult, run_command }
+import server/scenarios { CommandResult, check_concurrent, read_file, read_file_bytes, run_command }
+import ./listening
 
 fn with_plan(text: Str, scene: fn()) {
   scenarios.run(main, autostart: false, files: [("inn", text)], scene)
@@ -90,5 +91,55 @@ test "a plan that's wrong or missing is reported" with scenarios {
     expect run_command("x")
       == CommandResult { exit_code: 2, stderr: "chimes: \"x\": no such file or folder\n" }
     expect run_command("--help").stdout.contains("usage")
+  })
+}
+
+fn heard_in(path: Str, step_ms: Int = 180) -> Text {
+  listening.transcribe(read_file_bytes(path) else panic("{path} wasn't saved"), step_ms)
+}
+
+test "each room's WAV plays the chime in the report" with scenarios {
+  with_plan("{small_inn}\nstep: 250 ms", () => {
+    result = run_command("inn --out new/set")
+    expect result == run_command("inn") and read_file("new/set/report.txt") == result.stdout
+    expect heard_in("new/set/rooms/01-door.wav", 250) == "E5 - C5"
+    expect heard_in("new/set/rooms/02-kitchen.wav", 250) == "G5 C5 G5 C5"
+  })
+}
+
+const crowded_inn = "bells: C5\nminimum difference: 9\nroom Attic: calm\nroom Bar: urgent"
+
+test "the other rooms are still saved when one is left out" with scenarios {
+  with_plan(crowded_inn, () => {
+    expect run_command("inn -o set").exit_code == 1
+    expect read_file_bytes("set/rooms/01-attic.wav") is none
+    expect heard_in("set/rooms/02-bar.wav") == "C5 C5 C5 C5"
+  })
+}
+
+test "a folder that has files in it is left alone" with scenarios {
+  with_plan(crowded_inn, () => {
+    scenarios.write_file("set/report.txt", "mine")
+    expect run_command("inn -o set") == CommandResult {
+      exit_code: 2,
+      stderr: "chimes: set isn't empty: choose a new folder for --out\n",
+    }
+
+    expect read_file("set/report.txt") == "mine"
+  })
+}
+
+test "a full disk is reported" with scenarios {
+  with_plan(crowded_inn, () => {
+    scenarios.set_disk_fault(:full)
+    result = run_command("inn -o set")
+    expect result.exit_code == 3 and result.stderr.contains("the output is incomplete")
+  })
+}
+
+test "two runs at once don't mix their files" with scenarios {
+  with_plan("bells: C5\nroom Door: calm, C5", () => {
+    scenarios.write_file("other", "bells: C5\nroom Bar: calm, E5")
+    check_concurrent("inn -o set", "other -o set")
   })
 }

@@ -26,7 +26,9 @@ room Kitchen: urgent
 room Snug: normal
 room Garden: calm
 PLAN
-expect_exit 0 "$PROGRAM" inn
+expect_exit 0 "$PROGRAM" inn --out set
+cmp out set/report.txt
+expect_text set/rooms/01-front-door.wav WAVEfmt
 expect_text out 'kept    E5 - - C5'
 
 echo 'minimum difference: 99' >> inn

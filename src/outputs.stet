@@ -1,0 +1,47 @@
+// The files that a run saves. A sound is only described here, and is made as it's saved, so that a
+// large inn's sounds are never all in memory at once.
+import unicode
+import ./compose { Composition }
+import ./plan { Plan, Room }
+import ./report
+import ./sound { Call }
+
+pub type Content = text(Text) | sound(List<Call>)
+
+// `name` is relative to the output folder.
+pub data File { name: Text, content: Content }
+
+pub const folders: List<Text> = ["rooms"]
+
+// File systems allow 255 bytes, and the room's number keeps a shortened name unique.
+const longest_slug = 80
+
+// The report is last, so a folder that has it is complete.
+pub fn files(inn: Plan, composition: Composition) -> List<File> {
+  var all = List<File>()
+  for entry in composition.board.in_room_order() {
+    calls: List<Call> = [Call { chime: entry.chime, start: 0 }]
+    all.push(File { name: "rooms/{wav_name(entry.room)}", content: :sound(calls) })
+  }
+
+  all.push(File { name: "report.txt", content: :text(report.text(composition, inn.step_ms)) })
+  all
+}
+
+fn wav_name(room: Room) -> Text {
+  var letters = ""
+  for c in unicode.lower(room.name).chars {
+    letters.push_char(if unicode.is_letter(c) or c.is_digit() { c } else { ' ' })
+  }
+
+  var name = room.number.zero_pad(2)
+  for word in letters.first_bytes(longest_slug).words() { name += "-{word}" }
+  "{name}.wav"
+}
+
+pub fn Content.bytes(self, step_ms: Int) -> List<u8> {
+  match self {
+    :text(text) => copy text.bytes
+    :sound(calls) => sound.wav(calls, step_ms)
+  }
+}
