@@ -107,6 +107,19 @@ test "each room's WAV plays the chime in the report" with scenarios {
   })
 }
 
+test "a room can be added to the saved plan without changing any other" with scenarios {
+  with_plan(small_inn, () => {
+    expect run_command("inn -o first").exit_code == 0
+    saved = read_file("first/plan.txt") else panic("the plan wasn't saved")
+    scenarios.write_file("larger", "{saved}room Porch: urgent\n")
+    expect run_command("larger -o second --seed 2").exit_code == 0
+    expect read_file("second/plan.txt")?.starts_with("{saved}room Porch: urgent, ") == true
+    for name in ["01-door.wav", "02-kitchen.wav"] {
+      expect read_file_bytes("second/rooms/{name}") == read_file_bytes("first/rooms/{name}")
+    }
+  })
+}
+
 const crowded_inn = "bells: C5\nminimum difference: 9\nroom Attic: calm\nroom Bar: urgent"
 
 test "the other rooms are still saved when one is left out" with scenarios {

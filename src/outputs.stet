@@ -24,8 +24,16 @@ pub fn files(inn: Plan, composition: Composition) -> List<File> {
     all.push(File { name: "rooms/{wav_name(entry.room)}", content: :sound(calls) })
   }
 
+  all.push(File { name: "plan.txt", content: :text(next_plan(inn, composition).written()) })
   all.push(File { name: "report.txt", content: :text(report.text(composition, inn.step_ms)) })
   all
+}
+
+// The plan with the new chimes marked as in use, so that rooms can be added later.
+fn next_plan(inn: Plan, composition: Composition) -> Plan {
+  var next = inn
+  for entry in composition.board.entries { next.rooms[entry.room.number - 1].in_use = entry.chime }
+  next
 }
 
 fn wav_name(room: Room) -> Text {

@@ -126,3 +126,16 @@ fn parse_chime(notation: Str) -> Chime {
     }
   }
 }
+
+// Writes the plan in the form that `parse` reads.
+pub fn Plan.written(self) -> Text {
+  var text = "bells: {@bells.map(bell => pitch.name(bell)).join(" ")}\n"
+  text += "minimum difference: {@minimum}\nstep: {@step_ms} ms\n\n"
+  for room in @rooms {
+    text += "room {room.name}: {room.urgency.name}"
+    if room.in_use is some(in_use) { text += ", {in_use.notation()}" }
+    text += "\n"
+  }
+
+  text
+}

@@ -63,9 +63,19 @@ test "a plan needs bells and rooms" {
   expect parse(each("", "bells: C5", "room A: calm")) fails Mistake { line: none, .. }
 }
 
-test "a damaged plan is read or refused, and never crashes" (position: u16, new_byte: u8?) {
+test "a damaged plan is refused, or else reads back as it's written" (
+  position: u16,
+  new_byte: u8?,
+) {
   var input = copy "bells: C5 F#5\nstep: 90 ms\nminimum difference: 2\nroom É: calm, C5 - D5".bytes
   index = Int(position) % input.size
   if new_byte is some(byte) { input[index] = byte } else { input.truncate(index) }
-  _ = parse(input.utf8_lossy()) catch _ {}
+  plan = parse(input.utf8_lossy()) catch _ { return }
+  expect parse(plan.written()) == plan
+}
+
+test "a plan reads back with any name and chime" (name: Text, urgency: Urgency, in_use: Chime?) {
+  var plan = parse("bells: C5\nstep: 90\nroom {name}: {urgency.name}") catch _ { return }
+  plan.rooms[0].in_use = in_use
+  expect parse(plan.written()) == plan
 }
