@@ -12,7 +12,7 @@ import ./sound
 // Composes a call chime for every room, so that staff can tell by ear who is calling.
 data Options {
   plan: cli.File,  // the bells, the rooms and any chimes in use
-  out: cli.File?,  // save the sounds and the rest in this new or empty folder
+  out: cli.File?,  // save the sounds and the quiz in this new or empty folder
   seed: Int = 1,   // another number gives other tunes
 }
 
@@ -57,7 +57,7 @@ fn run(options: Options) -> Bool {
   }
 
   if options.out is some(folder) {
-    save(folder, outputs.files(inn, composition), inn.step_ms) catch e {
+    save(folder, outputs.files(inn, composition, options.seed), inn.step_ms) catch e {
       fail match e {
         Failure(failure) => failure
         io.Error(reason) => Failure.write_failed("the output is incomplete: {reason}")

@@ -120,6 +120,25 @@ test "a room can be added to the saved plan without changing any other" with sce
   })
 }
 
+test "the answer key says what each question plays" with scenarios {
+  calls = Map.of_pairs([("Hall", "C5"), ("Loft", "E5"), ("Yard", "G5")])
+  var text = "bells: C5\n"
+  for room, bell in calls { text += "room {room}: calm, {bell}\n" }
+  with_plan(text, () => {
+    expect run_command("inn -o set --seed {each(1, 2)}").exit_code == 0
+    key = read_file("set/answer-key.txt") else panic("the key wasn't saved")
+    answers = key.lines()[2..]
+    expect answers.size == 5 and read_file_bytes("set/quiz/question-06.wav") is none
+    for answer in answers {
+      (number, some(rooms)) = answer.cut_text(". ") else panic("an answer has a number")
+      bells = rooms.split_text(" + ").map(room => calls.get(room) else "?")
+      expect heard_in("set/quiz/question-0{number}.wav") == bells.sorted().join("+")
+    }
+
+    expect read_file("set/quiz/index.html")?.count("<audio") == 5
+  })
+}
+
 const crowded_inn = "bells: C5\nminimum difference: 9\nroom Attic: calm\nroom Bar: urgent"
 
 test "the other rooms are still saved when one is left out" with scenarios {

@@ -3,6 +3,7 @@
 import unicode
 import ./compose { Composition }
 import ./plan { Plan, Room }
+import ./quiz
 import ./report
 import ./sound { Call }
 
@@ -11,19 +12,31 @@ pub type Content = text(Text) | sound(List<Call>)
 // `name` is relative to the output folder.
 pub data File { name: Text, content: Content }
 
-pub const folders: List<Text> = ["rooms"]
+pub const folders: List<Text> = ["rooms", "quiz"]
 
 // File systems allow 255 bytes, and the room's number keeps a shortened name unique.
 const longest_slug = 80
 
 // The report is last, so a folder that has it is complete.
-pub fn files(inn: Plan, composition: Composition) -> List<File> {
+pub fn files(inn: Plan, composition: Composition, seed: Int) -> List<File> {
   var all = List<File>()
   for entry in composition.board.in_room_order() {
     calls: List<Call> = [Call { chime: entry.chime, start: 0 }]
     all.push(File { name: "rooms/{wav_name(entry.room)}", content: :sound(calls) })
   }
 
+  // The key is outside the quiz's folder, so that the folder can be handed to the staff.
+  questions = quiz.questions(composition.board, seed)
+  for question in questions {
+    all.push(File { name: "quiz/{question.wav_name()}", content: :sound(question.calls) })
+  }
+
+  all.push(File {
+    name: "quiz/index.html",
+    content: :text(quiz.page(composition.board, questions)),
+  })
+
+  all.push(File { name: "answer-key.txt", content: :text(quiz.answer_key(questions)) })
   all.push(File { name: "plan.txt", content: :text(next_plan(inn, composition).written()) })
   all.push(File { name: "report.txt", content: :text(report.text(composition, inn.step_ms)) })
   all

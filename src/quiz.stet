@@ -1,0 +1,91 @@
+// A listening quiz. Every room is played once alone, and once together with the room that it's most
+// like, since that's the hardest pair to tell apart.
+import markup
+import random
+import ./board { Board, Entry }
+import ./plan { Room }
+import ./sound { Call }
+
+// Each of `rooms` rings the call at the same position.
+pub data Question { number: Int, rooms: List<Room>, calls: List<Call> }
+
+// The name gives nothing away.
+pub fn Question.wav_name(self) -> Text { "question-{@number.zero_pad(2)}.wav" }
+
+pub fn questions(board: Board, seed: Int) -> List<Question> {
+  var rng = random.new(seed), all = List<Question>()
+  var entries = board.in_room_order()
+  rng.shuffle(edit entries)
+  for entry in entries {
+    calls: List<Call> = [Call { chime: entry.chime, start: 0 }]
+    all.push(Question { number: all.size + 1, rooms: [entry.room], calls })
+  }
+
+  rng.shuffle(edit entries)
+  var asked = Set<(Int, Int)>()
+  for entry in entries {
+    other = board.closest_to(entry) else continue
+    (a, b) = (entry.room.number, other.room.number)
+    if asked.add((min(a, b), max(a, b))) {
+      all.push(together(all.size + 1, entry, other, edit rng))
+    }
+  }
+
+  all
+}
+
+// The second joins in at some point up to the first one's last note.
+fn together(number: Int, first: Entry, second: Entry, edit rng: random.Rng) -> Question {
+  start = rng.below(first.chime.steps.size)
+  calls: List<Call> = [Call { chime: first.chime, start: 0 }, Call { chime: second.chime, start }]
+  Question { number, rooms: [first.room, second.room], calls }
+}
+
+pub fn answer_key(all: [Question]) -> Text {
+  var key = "Answer key. Where two rooms ring together, either order is right.\n\n"
+  for question in all {
+    key += "{question.number}. {question.rooms.map(room => room.name).join(" + ")}\n"
+  }
+
+  key
+}
+
+// A page that plays the questions from its own folder, and can be printed as an answer sheet.
+pub fn page(board: Board, all: [Question]) -> Text {
+  var items = List<Html>()
+  for question in all {
+    prompt = if question.rooms.size == 1 { "Which room?" } else { "Which two rooms?" }
+    var blanks = List<Html>()
+    for _ in question.rooms { blanks.push("<input list='rooms' aria-label='Room'>") }
+    items.push("""
+      <li><span>{prompt}</span>
+      <audio controls preload="none" src="./{question.wav_name()}"></audio>{blanks}</li>
+
+      """)
+  }
+
+  names = board.in_room_order().map(entry => entry.room.name)
+  var choices = List<Html>()
+  for name in names { choices.push("<option value='{name}'></option>") }
+  html: Html = """
+    <!doctype html>
+    <html lang="en"><meta charset="utf-8"><meta name="viewport" content="width=device-width">
+    <title>Who is calling?</title>
+    <style>
+      body \{ font: 17px Georgia, serif; color: #2b2620; max-width: 52em; margin: 2em auto; }
+      li \{ padding: .5em; border-top: 1px solid #ddd5c6; }
+      li span \{ display: inline-block; width: 9em; }
+      audio \{ height: 2em; vertical-align: middle; }
+      input \{ font: inherit; width: 9em; margin-left: .6em; }
+      @media print \{ audio \{ display: none; } }
+    </style>
+    <h1>Who is calling?</h1>
+    <p>Play each call, and write down whose it is. The rooms are: {names.join(" · ")}.</p>
+    <datalist id="rooms">{choices}</datalist>
+    <ol>
+    {items}</ol>
+    </html>
+
+    """
+  html.into_text()
+}

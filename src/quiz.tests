@@ -1,0 +1,45 @@
+fn board_of(rooms: Str) -> Board { Board(plan.parse("bells: C5\n{rooms}").rooms, 1) }
+
+// Hall and Loft are most like each other, and Yard is most like Loft.
+const three_rooms = """
+  room Hall: calm, C5 E5 G5
+  room Loft: calm, E5 G5 - A5
+  room Yard: calm, A5 - E5 - G5
+  """
+
+fn answers(all: [Question]) -> List<Text> {
+  all.map(question => question.rooms.map(room => room.name).sorted().join(" "))
+}
+
+test "each room is asked alone, and then with the one that it's most like" (seed: Int) {
+  all = questions(board_of(three_rooms), seed)
+  expect answers(all[..3]).sorted() == ["Hall", "Loft", "Yard"]
+  expect answers(all[3..]).sorted() == ["Hall Loft", "Loft Yard"]
+  for index, question in all {
+    expect question.number == index + 1
+    expect question.rooms.map(room => room.in_use) == question.calls.map(call => some(call.chime))
+    expect question.calls.all(call => call.start < question.calls[0].chime.steps.size)
+  }
+}
+
+test "the order depends on the seed" {
+  board = board_of(three_rooms)
+  expect Set.of(List.filled_by(50, seed => answers(questions(board, seed)[..3]))).size == 6
+}
+
+test "a lone room has no pair, and a room without a chime isn't asked" {
+  board = board_of("room Hall: calm, C5\nroom Loft: calm")
+  expect answers(questions(board, 1)) == ["Hall"]
+}
+
+test "the page plays every question, and escapes names" {
+  board = board_of("room <b>'Hall: calm, C5\nroom Loft: calm, E5")
+  html = page(board, questions(board, 1))
+  expect html.count("<audio") == 3 and html.count("<input") == 4
+  expect html.contains(`src="./question-03.wav"`) and not html.contains("<b>")
+}
+
+test "the page is the same whatever the answers are" {
+  board = board_of(three_rooms)
+  expect page(board, questions(board, 1)) == page(board, questions(board, 2))
+}
