@@ -1,6 +1,7 @@
 // The files that a run saves. A sound is only described here, and is made as it's saved, so that a
 // large inn's sounds are never all in memory at once.
 import unicode
+import ./chart
 import ./compose { Composition }
 import ./plan { Plan, Room }
 import ./quiz
@@ -37,6 +38,8 @@ pub fn files(inn: Plan, composition: Composition, seed: Int) -> List<File> {
   })
 
   all.push(File { name: "answer-key.txt", content: :text(quiz.answer_key(questions)) })
+  picture = chart.svg(composition.board.in_room_order())
+  all.push(File { name: "chart.svg", content: :text(picture) })
   all.push(File { name: "plan.txt", content: :text(next_plan(inn, composition).written()) })
   all.push(File { name: "report.txt", content: :text(report.text(composition, inn.step_ms)) })
   all

@@ -28,6 +28,8 @@ room Garden: calm
 PLAN
 expect_exit 0 "$PROGRAM" inn --out set
 cmp out set/report.txt
+expect_text set/chart.svg "Front door"
+expect_text set/answer-key.txt Kitchen
 expect_text set/rooms/01-front-door.wav WAVEfmt
 expect_text out 'kept    E5 - - C5'
 
