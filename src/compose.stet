@@ -22,11 +22,16 @@ pub data Composition { board: Board, left_out: List<LeftOut> }
 // Short tunes are easier to learn, but they're easier to imitate too, and so crowd others out.
 type Aim = pleasant | roomy
 
-// `nearest` is the difference from the closest chime on the board.
-type Candidate { tune: Chime, moves: List<Move>, awkwardness: Int, nearest: Int }
+type Candidate {
+  tune: Chime,
+  moves: List<Move>,
+  awkwardness: Int,
+  nearest: Int = Int.max_value(),  // the difference from the closest chime on the board
+  same_opening: Int = 0,           // how many chimes on the board start on the same bell
+}
 
 // The candidates that haven't been used or refused. The board only grows, so a tune that's refused
-// once would be refused again. `compared` is how many of the board's entries `nearest` covers.
+// once would be refused again. `compared` is how many of the board's entries they've met.
 type Pool { waiting: List<Candidate>, compared: Size, tally: Tally }
 
 // Beyond this much over the minimum, more difference isn't worth a longer or clumsier tune.
@@ -66,7 +71,7 @@ fn attempt(plan: Plan, aim: Aim, seed: Int, per_rhythm: Size) -> Composition {
 fn Pool.new(generated: candidates.Candidates) -> Pool {
   waiting = generated.tunes.map(tune => {
     moves = difference.moves(tune)
-    Candidate { tune, moves, awkwardness: candidates.awkwardness(moves), nearest: Int.max_value() }
+    Candidate { tune, moves, awkwardness: candidates.awkwardness(moves) }
   })
 
   tally = Tally { tried: waiting.size, is_complete: generated.is_complete }
@@ -90,6 +95,7 @@ fn Pool.rank(edit self, aim: Aim, board: Board) {
     moves = difference.moves(entry.chime)
     for edit candidate in @waiting {
       candidate.nearest = min(candidate.nearest, difference.between_moves(candidate.moves, moves))
+      if candidate.tune.steps[0] == entry.chime.steps[0] { candidate.same_opening += 1 }
     }
   }
 
@@ -99,7 +105,7 @@ fn Pool.rank(edit self, aim: Aim, board: Board) {
 
 fn Candidate.merit(self, aim: Aim, minimum: Int) -> (Int, Int, Int) {
   match aim {
-    :pleasant => (min(@nearest - minimum, ample_margin), -@awkwardness, 0)
+    :pleasant => (min(@nearest - minimum, ample_margin), -@awkwardness - @same_opening, 0)
     :roomy => (@nearest, @moves.size, -@awkwardness)
   }
 }

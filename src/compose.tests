@@ -45,6 +45,13 @@ test "longer tunes are used if that leaves fewer rooms out" {
   expect compose(inn, 1, 100).left_out.is_empty()
 }
 
+test "chimes start on different bells where they can" {
+  var text = "bells: C5 D5 E5 G5 A5 C6\n"
+  for number in 0..6 { text += "room {number}: urgent\n" }
+  entries = compose(plan.parse(text), each(1..4), 300).board.entries
+  expect Set.of(entries.map(entry => entry.chime.notes()[0].pitch)).size >= 5
+}
+
 type Rooms = List<(Urgency, Tune?)> where 1 <= it.size <= 7
 type SmallMinimum = Int where 1 <= it <= 7
 
