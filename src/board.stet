@@ -90,8 +90,8 @@ fn helps_imitate(entries: [Entry], candidate: Chime) -> Bool {
 // The entries in the order of the plan.
 pub fn Board.in_room_order(self) -> List<Entry> { @entries.sorted_by(entry => entry.room.number) }
 
-// The other entry whose chime is most like this one's, or none if there's no other.
-pub fn Board.closest_to(self, entry: Entry) -> Entry? {
-  others = @entries.filter(other => other.room.number != entry.room.number)
-  others.min_by(other => difference.between(entry.chime, other.chime))
+// Of these entries, the one whose chime is most like this one's, leaving this one aside.
+pub fn Entry.closest_among(self, entries: [Entry]) -> Entry? {
+  others = entries.filter(other => other.room.number != @room.number)
+  others.min_by(other => difference.between(@chime, other.chime))
 }

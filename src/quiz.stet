@@ -1,5 +1,5 @@
-// A listening quiz. Every room is played once alone, and once together with the room that it's most
-// like, since that's the hardest pair to tell apart.
+// A listening quiz. Every room is played once alone, and once together with a room that it's much
+// like, since such a pair is the hardest to tell apart.
 import markup
 import random
 import ./board { Board, Entry }
@@ -21,14 +21,12 @@ pub fn questions(board: Board, seed: Int) -> List<Question> {
     all.push(Question { number: all.size + 1, rooms: [entry.room], calls })
   }
 
+  // Rooms are paired off, or else one plain chime would be in most of the answers.
   rng.shuffle(edit entries)
-  var asked = Set<(Int, Int)>()
-  for entry in entries {
-    other = board.closest_to(entry) else continue
-    (a, b) = (entry.room.number, other.room.number)
-    if asked.add((min(a, b), max(a, b))) {
-      all.push(together(all.size + 1, entry, other, edit rng))
-    }
+  while entries.pop() is some(entry) {
+    other = entry.closest_among(if entries.is_empty() { board.entries } else { entries }) else break
+    entries.retain(waiting => waiting.room.number != other.room.number)
+    all.push(together(all.size + 1, entry, other, edit rng))
   }
 
   all

@@ -1,10 +1,11 @@
 fn board_of(rooms: Str) -> Board { Board(plan.parse("bells: C5\n{rooms}").rooms, 1) }
 
-// Hall and Loft are most like each other, and Yard is most like Loft.
-const three_rooms = """
+// Hall and Loft are most like each other, and so are Yard and Well.
+const four_rooms = """
   room Hall: calm, C5 E5 G5
   room Loft: calm, E5 G5 - A5
-  room Yard: calm, A5 - E5 - G5
+  room Yard: calm, A5 - E5 - C5 - G5
+  room Well: calm, A5 - E5 - C5 - C5
   """
 
 fn answers(all: [Question]) -> List<Text> {
@@ -12,9 +13,9 @@ fn answers(all: [Question]) -> List<Text> {
 }
 
 test "each room is asked alone, and then with the one that it's most like" (seed: Int) {
-  all = questions(board_of(three_rooms), seed)
-  expect answers(all[..3]).sorted() == ["Hall", "Loft", "Yard"]
-  expect answers(all[3..]).sorted() == ["Hall Loft", "Loft Yard"]
+  all = questions(board_of(four_rooms), seed)
+  expect answers(all[..4]).sorted() == ["Hall", "Loft", "Well", "Yard"]
+  expect answers(all[4..]).sorted() == ["Hall Loft", "Well Yard"]
   for index, question in all {
     expect question.number == index + 1
     expect question.rooms.map(room => room.in_use) == question.calls.map(call => some(call.chime))
@@ -22,9 +23,15 @@ test "each room is asked alone, and then with the one that it's most like" (seed
   }
 }
 
+test "with an odd number of rooms, only one is in two pairs" (seed: Int) {
+  all = questions(board_of("{four_rooms}\nroom Porch: calm, G5"), seed)
+  paired = all[5..].flat_map(question => question.rooms.map(room => room.name))
+  expect paired.size == 6 and Set.of(paired).size == 5
+}
+
 test "the order depends on the seed" {
-  board = board_of(three_rooms)
-  expect Set.of(List.filled_by(50, seed => answers(questions(board, seed)[..3]))).size == 6
+  board = board_of(four_rooms)
+  expect Set.of(List.filled_by(300, seed => answers(questions(board, seed)[..4]))).size == 24
 }
 
 test "a lone room has no pair, and a room without a chime isn't asked" {
@@ -40,6 +47,6 @@ test "the page plays every question, and escapes names" {
 }
 
 test "the page is the same whatever the answers are" {
-  board = board_of(three_rooms)
+  board = board_of(four_rooms)
   expect page(board, questions(board, 1)) == page(board, questions(board, 2))
 }

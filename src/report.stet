@@ -21,7 +21,7 @@ fn chime_table(board: Board) -> Text {
   for entry in board.in_room_order() {
     status = if entry.is_new() { "new" } else { "kept" }
     var row: List<Text> = [entry.room.name, entry.room.urgency.name, status, entry.chime.notation()]
-    if board.closest_to(entry) is some(other) {
+    if entry.closest_among(board.entries) is some(other) {
       row.append([other.room.name, difference_text(entry, other)])
     }
 
