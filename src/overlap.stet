@@ -4,6 +4,7 @@
 // time, with few stray notes in between. What they play before and after doesn't matter, since a
 // listener may catch only the middle.
 import ./chime { Chime }
+import ./pitch { Pitch }
 
 // The step at which each of the two begins, counted from the target's first note.
 pub data Timing { a_start: Int, b_start: Int }
@@ -11,8 +12,90 @@ pub data Timing { a_start: Int, b_start: Int }
 // A longer tune is still recognized through more clutter.
 const notes_per_stray = 3
 
+spec fn bell_at(played: Chime, step: Int) -> Pitch? {
+  if 0 <= step < played.steps.size { played.steps[step] } else { none }
+}
+
+spec fn strays_at(target: Chime, a: Chime, a_start: Int, b: Chime, b_start: Int, step: Int) -> Int {
+  if step <= 0 or step >= target.steps.size - 1 { return 0 }
+  (from_a, from_b) = (bell_at(a, step - a_start), bell_at(b, step - b_start))
+  is_a_stray = from_a is not none and from_a != target.steps[step]
+  is_b_stray = from_b is not none and from_b != target.steps[step]
+  if is_a_stray and is_b_stray and from_a != from_b { 2 } else { Int(is_a_stray or is_b_stray) }
+}
+
+// The stray notes in the target's first `steps` steps.
+spec fn strays_in(
+  target: Chime,
+  a: Chime,
+  a_start: Int,
+  b: Chime,
+  b_start: Int,
+  steps: Int,
+) -> Int {
+  if steps <= 0 { return 0 }
+  strays_in(target, a, a_start, b, b_start, steps - 1)
+    + strays_at(target, a, a_start, b, b_start, steps - 1)
+}
+
+pub spec fn imitate_at(target: Chime, a: Chime, a_start: Int, b: Chime, b_start: Int) -> Bool {
+  has_every_note = every step in 0..target.steps.size {
+    target.steps[step] is none
+      or bell_at(a, step - a_start) == target.steps[step]
+      or bell_at(b, step - b_start) == target.steps[step]
+  }
+
+  strays = strays_in(target, a, a_start, b, b_start, target.steps.size)
+  has_every_note and 3 * strays <= target.steps.count(step => step is not none)
+}
+
+pub spec fn never_imitate(target: Chime, a: Chime, b: Chime) -> Bool {
+  every a_start: Int, b_start: Int { not imitate_at(target, a, a_start, b, b_start) }
+}
+
+proof fn strays_ignore_order(
+  target: Chime,
+  a: Chime,
+  a_start: Int,
+  b: Chime,
+  b_start: Int,
+  steps: Int,
+) {
+  claim strays_in(target, a, a_start, b, b_start, steps)
+    == strays_in(target, b, b_start, a, a_start, steps)
+
+  if steps > 0 {
+    strays_ignore_order(target, a, a_start, b, b_start, steps - 1)
+  }
+}
+
+proof fn joining_last_adds_no_strays(
+  target: Chime,
+  a: Chime,
+  a_start: Int,
+  b: Chime,
+  b_start: Int,
+  steps: Int,
+) {
+  claim strays_in(target, a, a_start, b, target.steps.size - 1, steps)
+    <= strays_in(target, a, a_start, b, b_start, steps)
+
+  if steps > 0 {
+    joining_last_adds_no_strays(target, a, a_start, b, b_start, steps - 1)
+  }
+}
+
 // Returns a timing at which `a` and `b` imitate the target, or none if there isn't one.
 pub fn imitation(target: Chime, a: Chime, b: Chime) -> Timing? {
+  claim if result is some(found) { imitate_at(target, a, found.a_start, b, found.b_start) }
+  claim if result is none { never_imitate(target, a, b) and never_imitate(target, b, a) }
+
+  prove every a_start: Int, b_start: Int {
+    imitate_at(target, a, a_start, b, b_start) == imitate_at(target, b, b_start, a, a_start)
+  } by {
+    strays_ignore_order(target, a, a_start, b, b_start, target.steps.size)
+  }
+
   if led_by_first(target, a, b) is some(timing) { return timing }
   swapped = try led_by_first(target, b, a)
   Timing { a_start: swapped.b_start, b_start: swapped.a_start }
@@ -21,10 +104,27 @@ pub fn imitation(target: Chime, a: Chime, b: Chime) -> Timing? {
 // Looks for an imitation in which `a` strikes the target's first note. Then `b` has to strike the
 // first note that `a` misses, so only a few timings need to be tried.
 fn led_by_first(target: Chime, a: Chime, b: Chime) -> Timing? {
+  claim if result is some(found) { imitate_at(target, a, found.a_start, b, found.b_start) }
+  claim if result is none {
+    every a_start: Int, b_start: Int {
+      if bell_at(a, -a_start) == target.steps[0] { not imitate_at(target, a, a_start, b, b_start) }
+    }
+  }
+
   for i in 0..a.steps.size {
+    invariant every a_start: Int, b_start: Int {
+      if -a_start < i and bell_at(a, -a_start) == target.steps[0] {
+        not imitate_at(target, a, a_start, b, b_start)
+      }
+    }
+
     if a.steps[i] != target.steps[0] { continue }
     if first_missed(target, a, -i) is some(missed) {
       for j in 0..b.steps.size {
+        invariant every b_start: Int {
+          if missed - b_start < j { not imitate_at(target, a, -i, b, b_start) }
+        }
+
         if b.steps[j] != target.steps[missed] { continue }
         timing = Timing { a_start: -i, b_start: missed - j }
         if sounds_like(target, a, b, timing) { return timing }
@@ -33,6 +133,9 @@ fn led_by_first(target: Chime, a: Chime, b: Chime) -> Timing? {
       // `a` has all the notes by itself, so `b` does least harm by joining at the last moment.
       timing = Timing { a_start: -i, b_start: target.steps.size - 1 }
       if sounds_like(target, a, b, timing) { return timing }
+      prove every b_start: Int { not imitate_at(target, a, -i, b, b_start) } by {
+        joining_last_adds_no_strays(target, a, -i, b, b_start, target.steps.size)
+      }
     }
   }
 
@@ -48,8 +151,12 @@ fn first_missed(target: Chime, a: Chime, start: Int) -> Int? {
 }
 
 fn sounds_like(target: Chime, a: Chime, b: Chime, timing: Timing) -> Bool {
+  claim result == imitate_at(target, a, timing.a_start, b, timing.b_start)
+
   var strays = 0
   for step, wanted in target.steps {
+    invariant strays == strays_in(target, a, timing.a_start, b, timing.b_start, step)
+
     from_a = a.struck_at(step - timing.a_start)
     from_b = b.struck_at(step - timing.b_start)
     if wanted is not none and from_a != wanted and from_b != wanted { return false }
