@@ -40,14 +40,55 @@ fn points(aspect: Aspect, a: Move, b: Move) -> Int {
   }
 }
 
+spec fn change_cost(aspect: Aspect, a: Move, b: Move) -> Int {
+  if aspect is :rhythm { return Int(2 * a.gap >= 3 * b.gap or 2 * b.gap >= 3 * a.gap) }
+  (low, high) = (min(a.interval, b.interval), max(a.interval, b.interval))
+  if low < 0 < high { return 2 }
+  Int(low < -4 <= high or low < 0 <= high or low <= 0 < high or low <= 4 < high)
+}
+
+// The cheapest way to turn the first `i` moves of `a` into the first `j` of `b`.
+spec fn distance(aspect: Aspect, a: [Move], i: Int, b: [Move], j: Int) -> Int {
+  decreases i + j
+
+  if not (0 < i <= a.size and 0 < j <= b.size) { return i + j }
+  dropped = 1 + min(distance(aspect, a, i - 1, b, j), distance(aspect, a, i, b, j - 1))
+  min(dropped, distance(aspect, a, i - 1, b, j - 1) + change_cost(aspect, a[i - 1], b[j - 1]))
+}
+
+pub spec fn total(a: [Move], b: [Move]) -> Int {
+  distance(:rhythm, a, a.size, b, b.size) + distance(:shape, a, a.size, b, b.size)
+}
+
+proof fn distance_is_mutual(aspect: Aspect, a: [Move], i: Int, b: [Move], j: Int) {
+  decreases i + j
+  claim distance(aspect, a, i, b, j) == distance(aspect, b, j, a, i)
+
+  if 0 < i <= a.size and 0 < j <= b.size {
+    distance_is_mutual(aspect, a, i - 1, b, j)
+    distance_is_mutual(aspect, a, i, b, j - 1)
+    distance_is_mutual(aspect, a, i - 1, b, j - 1)
+  }
+}
+
 // The edit distance: the fewest points that turn `a` into `b`, where adding or dropping a move
 // costs one. Comparing them place by place would overrate a tune that's only shifted by a note.
 pub fn in_aspect(aspect: Aspect, a: [Move], b: [Move]) -> Int {
+  claim result == distance(aspect, a, a.size, b, b.size)
+
   var row = List.filled_by(b.size + 1, j => j)
   for i in 0..a.size {
+    invariant row.size == b.size + 1
+    invariant every k in 0..row.size { row[k] == distance(aspect, a, i, b, k) }
+
     var diagonal = row[0]
     row[0] = i + 1
     for j in 0..b.size {
+      invariant row.size == b.size + 1 and diagonal == distance(aspect, a, i, b, j)
+      invariant every k in 0..row.size {
+        row[k] == distance(aspect, a, if k <= j { i + 1 } else { i }, b, k)
+      }
+
       changed = diagonal + points(aspect, a[i], b[j])
       diagonal = row[j + 1]
       row[j + 1] = min(changed, min(row[j], row[j + 1]) + 1)
@@ -58,6 +99,10 @@ pub fn in_aspect(aspect: Aspect, a: [Move], b: [Move]) -> Int {
 }
 
 pub fn between_moves(a: [Move], b: [Move]) -> Int {
+  claim result == total(a, b) and result == total(b, a)
+
+  proof distance_is_mutual(:rhythm, a, a.size, b, b.size)
+  proof distance_is_mutual(:shape, a, a.size, b, b.size)
   in_aspect(:rhythm, a, b) + in_aspect(:shape, a, b)
 }
 
