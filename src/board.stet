@@ -11,6 +11,33 @@ pub fn Entry.is_new(self) -> Bool { @room.in_use is none }
 
 // The chimes in use come first.
 pub type Board { pub readonly minimum: Minimum, pub readonly entries: List<Entry> }
+  // A chime in use stays note for note as it was.
+  claim every entry in @entries { entry.is_new() or entry.room.in_use == entry.chime }
+
+  // No chime is the beginning of another.
+  claim every i, a in @entries {
+    every j, b in @entries { i == j or not a.chime.steps.is_prefix_of(b.chime.steps) }
+  }
+
+  // Every new chime meets the minimum difference from all the rest.
+  claim every i, a in @entries {
+    every j, b in @entries {
+      if i != j and a.is_new() {
+        difference.total(difference.moves(a.chime), difference.moves(b.chime)) >= @minimum
+      }
+    }
+  }
+
+  // No two calls imitate a third room at any timing, unless all of the chimes were in use.
+  claim every i, target in @entries {
+    every j, a in @entries {
+      every k, b in @entries {
+        if i != j and i != k and (target.is_new() or a.is_new() or b.is_new()) {
+          overlap.never_imitate(target.chime, a.chime, b.chime)
+        }
+      }
+    }
+  }
 
 pub type Objection = beginning | too_close | overlap
 
@@ -19,6 +46,11 @@ pub data Clash { shorter: Text, longer: Text }
 
 // Starts a board with the chimes that these rooms already have.
 pub fn Board.new(rooms: [Room], minimum: Minimum) -> Board {
+  claim if succeeds { result.minimum == minimum }
+  claim if succeeds {
+    result.entries.map(entry => entry.room) == rooms.filter(room => room.in_use is not none)
+  }
+
   var entries = List<Entry>()
   for room in rooms {
     in_use = room.in_use else continue
@@ -41,6 +73,9 @@ pub fn Board.new(rooms: [Room], minimum: Minimum) -> Board {
 // Gives the room this chime, or else returns the reason not to.
 pub fn Board.offer(edit self, room: Room, candidate: Chime) -> Objection? {
   require room.in_use is none
+  claim @minimum == old @minimum
+  claim @entries
+    == if result is none { old @entries + [Entry { room, chime: candidate }] } else { old @entries }
 
   if shares_beginning(@entries, candidate) { return :beginning }
   if is_too_close(@entries, candidate, @minimum) { return :too_close }
@@ -60,13 +95,31 @@ fn is_too_close(entries: [Entry], candidate: Chime, minimum: Minimum) -> Bool {
 }
 
 fn can_imitate(target: Chime, a: Chime, b: Chime) -> Bool {
+  claim result != overlap.never_imitate(target, a, b)
+  claim result != overlap.never_imitate(target, b, a)
+
   overlap.imitation(target, a, b) is not none
 }
 
 // A chime is paired with itself too, since an impatient guest rings twice.
 fn is_imitated(entries: [Entry], candidate: Chime) -> Bool {
+  claim result != every a in entries {
+    every b in entries { overlap.never_imitate(candidate, a.chime, b.chime) }
+  }
+
   for a in 0..entries.size {
+    invariant every i in 0..a {
+      every j in 0..a {
+        overlap.never_imitate(candidate, entries[i].chime, entries[j].chime)
+      }
+    }
+
     for b in 0..a + 1 {
+      invariant every j in 0..b {
+        overlap.never_imitate(candidate, entries[a].chime, entries[j].chime)
+          and overlap.never_imitate(candidate, entries[j].chime, entries[a].chime)
+      }
+
       if can_imitate(candidate, entries[a].chime, entries[b].chime) { return true }
     }
   }
@@ -76,6 +129,15 @@ fn is_imitated(entries: [Entry], candidate: Chime) -> Bool {
 
 // Without this, a later chime could spoil one that was safe when it was chosen.
 fn helps_imitate(entries: [Entry], candidate: Chime) -> Bool {
+  claim result != every i, target in entries {
+    overlap.never_imitate(target.chime, candidate, candidate) and every j, other in entries {
+      if i != j {
+        overlap.never_imitate(target.chime, candidate, other.chime)
+          and overlap.never_imitate(target.chime, other.chime, candidate)
+      }
+    }
+  }
+
   for target in 0..entries.size {
     if can_imitate(entries[target].chime, candidate, candidate) { return true }
     for partner in 0..entries.size {

@@ -1,7 +1,7 @@
 // Chooses a chime for each room that needs one. The most urgent rooms choose first, and each takes
 // the best candidate that the board accepts.
 import random
-import ./board { Board, Objection }
+import ./board { Board, Entry, Objection }
 import ./candidates
 import ./chime { Chime }
 import ./difference { Move }
@@ -37,8 +37,26 @@ type Pool { waiting: List<Candidate>, compared: Size, tally: Tally }
 // Beyond this much over the minimum, more difference isn't worth a longer or clumsier tune.
 const ample_margin = 2
 
+spec fn times_listed(room: Room, entries: [Entry], left_out: [LeftOut]) -> Int {
+  entries.count(entry => entry.room == room) + left_out.count(left => left.room == room)
+}
+
+// Each room of the plan is either on the board or left out, and no other room is.
+spec fn accounts_for(composition: Composition, rooms: [Room]) -> Bool {
+  every room: Room {
+    times_listed(room, composition.board.entries, composition.left_out) == rooms.count_of(room)
+  }
+}
+
 // `per_rhythm` limits the search. It's how many melodies to try in each rhythm.
 pub fn compose(plan: Plan, seed: Int, per_rhythm: Size) -> Composition {
+  claim if succeeds { result.board.minimum == plan.minimum }
+  claim if succeeds { accounts_for(result, plan.rooms) }
+
+  claim if succeeds {
+    every left in result.left_out { left.room.in_use is none }
+  }
+
   pleasant = attempt(plan, :pleasant, seed, per_rhythm)
   if pleasant.left_out.is_empty() { return pleasant }
   roomy = attempt(plan, :roomy, seed, per_rhythm)
@@ -52,13 +70,39 @@ fn Composition.shortfall(self) -> List<Int> {
 
 // Within an attempt, a choice is never taken back.
 fn attempt(plan: Plan, aim: Aim, seed: Int, per_rhythm: Size) -> Composition {
+  claim if succeeds { result.board.minimum == plan.minimum }
+  claim if succeeds { accounts_for(result, plan.rooms) }
+
+  claim if succeeds {
+    every left in result.left_out { left.room.in_use is none }
+  }
+
   var board = Board(plan.rooms, plan.minimum), left_out = List<LeftOut>()
-  for urgency in Urgency.all {
+  for done, urgency in Urgency.all {
+    invariant board.minimum == plan.minimum
+    invariant every left in left_out { left.room.in_use is none }
+    invariant every any_room: Room {
+      times_listed(any_room, board.entries, left_out)
+        == if any_room.in_use is not none or Int(any_room.urgency) < done {
+          plan.rooms.count_of(any_room)
+        } else {
+          0
+        }
+    }
+
     rooms = plan.rooms.filter(room => room.urgency == urgency and room.in_use is none)
     if rooms.is_empty() { continue }
     var rng = random.stream(seed, Int(urgency))
     var pool = Pool(candidates.generate(urgency, plan.bells, per_rhythm, edit rng))
-    for room in rooms {
+    spec (entries_before, left_before) = (board.entries, left_out)
+    for at, room in rooms {
+      invariant board.minimum == plan.minimum
+      invariant every left in left_out { left.room.in_use is none }
+      invariant every any_room: Room {
+        times_listed(any_room, board.entries, left_out)
+          == times_listed(any_room, entries_before, left_before) + rooms[..at].count_of(any_room)
+      }
+
       if not pool.place(room, aim, edit board) {
         left_out.push(LeftOut { room, tally: pool.tally })
       }
@@ -80,8 +124,17 @@ fn Pool.new(generated: candidates.Candidates) -> Pool {
 
 // Returns false if the board refused every candidate.
 fn Pool.place(edit self, room: Room, aim: Aim, edit board: Board) -> Bool {
+  require room.in_use is none
+  claim board.minimum == old board.minimum
+  claim every other: Room {
+    board.entries.count(entry => entry.room == other)
+      == (old board.entries).count(entry => entry.room == other) + Int(result and other == room)
+  }
+
   @rank(aim, board)
   while @waiting.pop() is some(candidate) {
+    invariant board.minimum == old board.minimum and board.entries == old board.entries
+
     objection = board.offer(room, candidate.tune) else return true
     @tally.count(objection)
   }

@@ -50,6 +50,7 @@ pub spec fn imitate_at(target: Chime, a: Chime, a_start: Int, b: Chime, b_start:
 }
 
 pub spec fn never_imitate(target: Chime, a: Chime, b: Chime) -> Bool {
+  opaque
   every a_start: Int, b_start: Int { not imitate_at(target, a, a_start, b, b_start) }
 }
 
