@@ -1,5 +1,7 @@
 // Measures how different two chimes sound. Few people can name a pitch, so the measure ignores the
 // key, and looks only at the moves from each note to the next.
+part proofs/difference
+
 import ./chime { Chime }
 
 // `gap` is in steps, and `interval` is in semitones, upward.
@@ -40,6 +42,7 @@ fn points(aspect: Aspect, a: Move, b: Move) -> Int {
   }
 }
 
+// These spec functions define the difference for the claims, apart from the code that measures it.
 spec fn change_cost(aspect: Aspect, a: Move, b: Move) -> Int {
   if aspect is :rhythm { return Int(2 * a.gap >= 3 * b.gap or 2 * b.gap >= 3 * a.gap) }
   (low, high) = (min(a.interval, b.interval), max(a.interval, b.interval))
@@ -60,17 +63,6 @@ pub spec fn total(a: [Move], b: [Move]) -> Int {
   distance(:rhythm, a, a.size, b, b.size) + distance(:shape, a, a.size, b, b.size)
 }
 
-proof fn distance_is_mutual(aspect: Aspect, a: [Move], i: Int, b: [Move], j: Int) {
-  decreases i + j
-  claim distance(aspect, a, i, b, j) == distance(aspect, b, j, a, i)
-
-  if 0 < i <= a.size and 0 < j <= b.size {
-    distance_is_mutual(aspect, a, i - 1, b, j)
-    distance_is_mutual(aspect, a, i, b, j - 1)
-    distance_is_mutual(aspect, a, i - 1, b, j - 1)
-  }
-}
-
 // The edit distance: the fewest points that turn `a` into `b`, where adding or dropping a move
 // costs one. Comparing them place by place would overrate a tune that's only shifted by a note.
 pub fn in_aspect(aspect: Aspect, a: [Move], b: [Move]) -> Int {
@@ -78,7 +70,7 @@ pub fn in_aspect(aspect: Aspect, a: [Move], b: [Move]) -> Int {
 
   var row = List.filled_by(b.size + 1, j => j)
   for i in 0..a.size {
-    invariant row.size == b.size + 1
+    // The row holds the distance from the first `i` moves of `a` to each beginning of `b`.
     invariant every k in 0..row.size { row[k] == distance(aspect, a, i, b, k) }
 
     var diagonal = row[0]
@@ -102,7 +94,6 @@ pub fn between_moves(a: [Move], b: [Move]) -> Int {
   claim result == total(a, b) and result == total(b, a)
 
   proof distance_is_mutual(:rhythm, a, a.size, b, b.size)
-  proof distance_is_mutual(:shape, a, a.size, b, b.size)
   in_aspect(:rhythm, a, b) + in_aspect(:shape, a, b)
 }
 

@@ -3,6 +3,8 @@
 // They imitate it if between them they strike each of its notes, on the same bell and at the same
 // time, with few stray notes in between. What they play before and after doesn't matter, since a
 // listener may catch only the middle.
+part proofs/overlap
+
 import ./chime { Chime }
 import ./pitch { Pitch }
 
@@ -12,6 +14,7 @@ pub data Timing { a_start: Int, b_start: Int }
 // A longer tune is still recognized through more clutter.
 const notes_per_stray = 3
 
+// These spec functions define an imitation for the claims, apart from the code that looks for one.
 spec fn bell_at(played: Chime, step: Int) -> Pitch? {
   if 0 <= step < played.steps.size { played.steps[step] } else { none }
 }
@@ -52,38 +55,6 @@ pub spec fn imitate_at(target: Chime, a: Chime, a_start: Int, b: Chime, b_start:
 pub spec fn never_imitate(target: Chime, a: Chime, b: Chime) -> Bool {
   opaque
   every a_start: Int, b_start: Int { not imitate_at(target, a, a_start, b, b_start) }
-}
-
-proof fn strays_ignore_order(
-  target: Chime,
-  a: Chime,
-  a_start: Int,
-  b: Chime,
-  b_start: Int,
-  steps: Int,
-) {
-  claim strays_in(target, a, a_start, b, b_start, steps)
-    == strays_in(target, b, b_start, a, a_start, steps)
-
-  if steps > 0 {
-    strays_ignore_order(target, a, a_start, b, b_start, steps - 1)
-  }
-}
-
-proof fn joining_last_adds_no_strays(
-  target: Chime,
-  a: Chime,
-  a_start: Int,
-  b: Chime,
-  b_start: Int,
-  steps: Int,
-) {
-  claim strays_in(target, a, a_start, b, target.steps.size - 1, steps)
-    <= strays_in(target, a, a_start, b, b_start, steps)
-
-  if steps > 0 {
-    joining_last_adds_no_strays(target, a, a_start, b, b_start, steps - 1)
-  }
 }
 
 // Returns a timing at which `a` and `b` imitate the target, or none if there isn't one.
