@@ -21,3 +21,19 @@
 5. Every room gets a chime, or is named as left without one.
 6. A new chime uses only the bells that I have.
 7. Each WAV plays the chime that it's meant to, and the answer key says what the quiz plays.
+
+## Other rules
+
+- A chime is the beginning of another if the other starts with the same bells at the same times.
+  That includes an identical chime, but not the same tune in another key.
+- A chime in use may have pitches that aren't among the bells, and any length that fits in a WAV.
+  It's one note at a time, and is played at the plan's step, which is from 20 to 2000 ms.
+- A pitch is written back in one spelling, so G#5 becomes Ab5. Waits after the last note are dropped.
+- A bell that's a whole chime by itself is kept out of new chimes, since they would imitate it.
+- Two rooms can't have names that differ only in case.
+- A new chime has three to six notes, and its last is struck within 14 steps of its first.
+- Short, smooth tunes are preferred. If that leaves rooms out, a second attempt prefers longer ones,
+  and is used if it leaves fewer out, counting the most urgent rooms first.
+- The same plan and seed give the same chimes and the same quiz.
+- When some rooms are left out, the others' files are still saved.
+- If saving fails partway, the folder has no report.txt, and has to be emptied before it's used again.
