@@ -49,3 +49,8 @@ test "a room that rings twice mustn't imitate another" {
   expect objection_to(doubled, [slow]) == :overlap
   expect objection_to(slow, [doubled]) == :overlap
 }
+
+test "a tie for the closest chime doesn't depend on the order of the entries" {
+  entries = Board(rooms_with(["C5 D5", "E5 - G5", "G5 - A5"]), 1).entries
+  expect entries[0].closest_among(each(entries, entries.reversed()))?.room.name == "2"
+}
