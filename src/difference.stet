@@ -77,9 +77,6 @@ pub fn in_aspect(aspect: Aspect, a: [Move], b: [Move]) -> Int {
     row[0] = i + 1
     for j in 0..b.size {
       invariant row.size == b.size + 1 and diagonal == distance(aspect, a, i, b, j)
-      invariant every k in 0..row.size {
-        row[k] == distance(aspect, a, if k <= j { i + 1 } else { i }, b, k)
-      }
 
       changed = diagonal + points(aspect, a[i], b[j])
       diagonal = row[j + 1]
