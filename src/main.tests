@@ -73,6 +73,29 @@ test "chimes in use that may be mistaken are kept, with a warning" with scenario
   })
 }
 
+test "a chime that's heard inside others is said to be inside the first of them" with scenarios {
+  text = """
+    bells: D5
+    minimum difference: 1
+    room Bar: normal, G4 E5 - - C5
+    room Hall: calm, A4 - A4 - E5 - C5
+    room Front door: normal, E5 - C5
+    room Dining room: calm, G5 - E5 - C5
+    """
+  stdout = """
+    Room         Urgency  Status  Chime              Most like    Difference
+    Bar          normal   kept    G4 E5 - - C5       Front door   3 (rhythm 2, shape 1)
+    Hall         calm     kept    A4 - A4 - E5 - C5  Dining room  3 (rhythm 1, shape 2)
+    Front door   normal   kept    E5 - C5            Dining room  2 (rhythm 1, shape 1)
+    Dining room  calm     kept    G5 - E5 - C5       Front door   2 (rhythm 1, shape 1)
+
+    These chimes in use were kept, but may be mistaken:
+      Front door can be heard inside Hall.
+
+    """
+  with_plan(text, () => { expect run_command("inn") == CommandResult { stdout } })
+}
+
 test "chimes in use that can't both be kept are refused" with scenarios {
   with_plan("bells: C5\nroom A: calm, C5 D5 E5\nroom B: calm, C5 D5", () => {
     result = run_command("inn")
