@@ -1,5 +1,6 @@
 // Chimes for generated tests. There are only a few bells, so that chimes often share notes.
 import ./chime { Chime }
+import ./plan { Room }
 
 pub table Bell | word: Str {
   low          | "C5"
@@ -23,4 +24,22 @@ pub fn Tune.notation(self) -> Text {
 
 pub fn Tune.chime(self) -> Chime {
   chime.parse(@notation()) catch _ { panic("a tune is a chime") }
+}
+
+pub type FewTunes = List<Tune> where it.size <= 4
+
+// Rooms that have these tunes in use, leaving out any tune for which the plan would be refused.
+pub fn rooms_using(tunes: FewTunes) -> List<Room> {
+  var rooms = List<Room>(), kept = List<Chime>()
+  for tune in tunes {
+    in_use = tune.chime()
+    if kept.any(other => other.is_beginning_of(in_use) or in_use.is_beginning_of(other)) {
+      continue
+    }
+
+    kept.push(in_use)
+    rooms.push(Room { number: kept.size, name: "R{kept.size}", urgency: :normal, in_use })
+  }
+
+  rooms
 }

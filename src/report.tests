@@ -1,0 +1,34 @@
+import ./mixing
+import ./samples { FewTunes }
+
+// Each warning of an imitation that would be right for this room, at a step of 100 ms.
+fn right_warnings(target: Entry, others: [Entry]) -> List<Text> {
+  if others.first_where(a => mixing.is_heard_in_one_ring(target.chime, a.chime)) is some(outer) {
+    return ["  {target.room.name} can be heard inside {outer.room.name}."]
+  }
+
+  var right = List<Text>()
+  for a in others {
+    for b in others {
+      for (a_start, b_start) in mixing.timings(target.chime, a.chime, b.chime) {
+        if b_start < a_start { continue }
+        delay = "{(b_start - a_start) * 100} ms"
+        how = if a == b { "twice, {delay} apart" } else { "{delay} after {a.room.name}" }
+        right.push("  {target.room.name} can be imitated if {b.room.name} rings {how}.")
+      }
+    }
+  }
+
+  right
+}
+
+test "each chime that can be imitated gets one warning, which is right" (tunes: FewTunes) {
+  kept = Board(samples.rooms_using(tunes), 1)
+  text = warnings(kept, 100)
+  for entry in kept.entries {
+    right = right_warnings(entry, kept.entries.filter(other => other != entry))
+    given = text.lines().filter(line => line.starts_with("  {entry.room.name} can be "))
+    expect given.size == Int(not right.is_empty())
+    for line in given { expect right.has(line) }
+  }
+}
