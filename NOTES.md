@@ -28,6 +28,8 @@
   That includes an identical chime, but not the same tune in another key.
 - A chime in use may have pitches that aren't among the bells, and any length that fits in a WAV.
   It's one note at a time, and is played at the plan's step, which is from 20 to 2000 ms.
+- If a chime in use is heard inside another, its warning says so, in place of how two calls could
+  imitate it. It names the first such room in the plan.
 - A pitch is written back in one spelling, so G#5 becomes Ab5. Waits after the last note are dropped.
 - A bell that's a whole chime by itself is kept out of new chimes, since they would imitate it.
 - Two rooms can't have names that differ only in case.

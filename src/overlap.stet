@@ -57,6 +57,28 @@ pub spec fn never_imitate(target: Chime, a: Chime, b: Chime) -> Bool {
   every a_start: Int, b_start: Int { not imitate_at(target, a, a_start, b, b_start) }
 }
 
+// One ring is the same as two at once, since a bell that's struck twice at once sounds once.
+pub spec fn never_inside(target: Chime, a: Chime) -> Bool {
+  opaque
+  every start: Int { not imitate_at(target, a, start, a, start) }
+}
+
+// Whether one ring of `a` imitates the target, with no help.
+pub fn is_heard_inside(target: Chime, a: Chime) -> Bool {
+  claim result != never_inside(target, a)
+
+  for i in 0..a.steps.size {
+    invariant every start: Int {
+      if -start < i { not imitate_at(target, a, start, a, start) }
+    }
+
+    if a.steps[i] != target.steps[0] { continue }
+    if sounds_like(target, a, a, Timing { a_start: -i, b_start: -i }) { return true }
+  }
+
+  false
+}
+
 // Returns a timing at which `a` and `b` imitate the target, or none if there isn't one.
 pub fn imitation(target: Chime, a: Chime, b: Chime) -> Timing? {
   claim if result is some(found) { imitate_at(target, a, found.a_start, b, found.b_start) }

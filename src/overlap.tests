@@ -30,6 +30,12 @@ test "a chime that's hidden inside one other is imitated" {
   expect timing_of("E5 G5 - C5", "A5 E5 G5 - C5 A5", "D5 D5") == Timing { a_start: -1, b_start: 3 }
 }
 
+test "a chime that's heard inside another has the usual allowance for strays" {
+  target = chime.parse("E5 - C5 - G4")
+  expect is_heard_inside(target, chime.parse("A5 E5 D5 C5 - G4 A5"))
+  expect not is_heard_inside(target, chime.parse("A5 E5 D5 C5 D5 G4 A5"))
+}
+
 test "the search agrees with trying every timing" (tunes: (Tune, Tune, Tune)) {
   (target, a, b) = (tunes.0.chime(), tunes.1.chime(), tunes.2.chime())
   all = mixing.timings(target, a, b)

@@ -49,7 +49,10 @@ fn warnings(board: Board, step_ms: Int) -> Text {
     }
 
     others = kept.filter(other => other.room.number != entry.room.number)
-    if first_imitation(entry, others, step_ms) is some(how) {
+    enclosing = others.first_where(other => overlap.is_heard_inside(entry.chime, other.chime))
+    if enclosing is some(outer) {
+      lines += "  {entry.room.name} can be heard inside {outer.room.name}.\n"
+    } else if first_imitation(entry, others, step_ms) is some(how) {
       lines += "  {entry.room.name} can be imitated if {how}.\n"
     }
   }
