@@ -50,6 +50,19 @@ test "a room that rings twice mustn't imitate another" {
   expect objection_to(slow, [doubled]) == :overlap
 }
 
+test "a new chime isn't blamed when one chime in use is heard inside another" {
+  expect objection_to("D5 F5 G5 B5", ["C5", "E5 - C5"]) is none
+  expect objection_to("D5 F5 G5 B5", ["E5 - C5", "G5 - E5 - C5"]) is none
+
+  // This one strikes the E5 too, but that's never the note that's missing.
+  expect objection_to("E5 E5 E5 E5", ["E5 - C5", "G5 - E5 - C5"]) is none
+}
+
+test "a new chime is blamed if it supplies a missing note at another timing" {
+  expect objection_to("C5 C5 C5 C5", ["E5 - C5", "G5 - E5 - C5 - E5"]) == :overlap
+  expect objection_to("E5 E5 E5 E5", ["E5 - C5", "C5 - - E5 - C5"]) == :overlap
+}
+
 test "a tie for the closest chime doesn't depend on the order of the entries" {
   entries = Board(rooms_with(["C5 D5", "E5 - G5", "G5 - A5"]), 1).entries
   expect entries[0].closest_among(each(entries, entries.reversed()))?.room.name == "2"

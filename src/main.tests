@@ -96,11 +96,71 @@ test "a chime that's heard inside others is said to be inside the first of them"
   with_plan(text, () => { expect run_command("inn") == CommandResult { stdout } })
 }
 
+test "a chime that's heard inside another doesn't keep other rooms from theirs" with scenarios {
+  text = """
+    bells: E5
+    room Front door: normal, E5 - C5
+    room Dining room: calm, G5 - E5 - C5
+    room Kitchen: urgent
+    """
+  stdout = """
+    Room         Urgency  Status  Chime         Most like    Difference
+    Front door   normal   kept    E5 - C5       Dining room  2 (rhythm 1, shape 1)
+    Dining room  calm     kept    G5 - E5 - C5  Front door   2 (rhythm 1, shape 1)
+    Kitchen      urgent   new     E5 E5 E5 E5   Front door   6 (rhythm 3, shape 3)
+
+    These chimes in use were kept, but may be mistaken:
+      Front door and Dining room differ by only 2 (rhythm 1, shape 1).
+      Front door can be heard inside Dining room.
+
+    """
+  with_plan(text, () => { expect run_command("inn") == CommandResult { stdout } })
+}
+
+test "a room is still left out if each of its tunes would supply a missing note" with scenarios {
+  text = """
+    bells: C5
+    room Front door: normal, E5 - C5
+    room Dining room: calm, G5 - E5 - C5 - E5
+    room Kitchen: urgent
+    """
+  stdout = """
+    Room         Urgency  Status  Chime              Most like    Difference
+    Front door   normal   kept    E5 - C5            Dining room  4 (rhythm 2, shape 2)
+    Dining room  calm     kept    G5 - E5 - C5 - E5  Front door   4 (rhythm 2, shape 2)
+
+    These chimes in use were kept, but may be mistaken:
+      Front door can be heard inside Dining room.
+
+    Left without a chime:
+      Kitchen (urgent)
+        Tried all 25 tunes at that pace: 0 too like another chime, 25 unsafe in an overlap, 0 sharing a beginning.
+    More bells, a lower minimum difference or another --seed may help.
+
+    """
+  with_plan(text, () => {
+    expect run_command("inn") == CommandResult { exit_code: 1, stdout }
+  })
+}
+
 test "chimes in use that can't both be kept are refused" with scenarios {
   with_plan("bells: C5\nroom A: calm, C5 D5 E5\nroom B: calm, C5 D5", () => {
     result = run_command("inn")
     expect result.exit_code == 2 and result.stdout == ""
     expect result.stderr.contains(`the chime of "A" begins with the whole chime of "B"`)
+  })
+}
+
+test "a chime in use that's inside another at its very start is still refused" with scenarios {
+  text = """
+    bells: D5 F5 A5
+    room Desk: normal, E5
+    room Front door: normal, E5 - C5
+    room Kitchen: urgent
+    """
+  with_plan(text, () => {
+    result = run_command("inn")
+    expect result.exit_code == 2 and result.stdout == "" and result.stderr.contains("Desk")
   })
 }
 
