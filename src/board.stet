@@ -70,12 +70,28 @@ pub fn Board.new(rooms: [Room], minimum: Minimum) -> Board {
   Board { minimum, entries }
 }
 
+// No two calls imitate the tune, and none of its notes is needed to imitate another room.
+spec fn is_blameless(entries: [Entry], tune: Chime) -> Bool {
+  is_distinct = every a in entries {
+    every b in entries { overlap.never_imitate(tune, a.chime, b.chime) }
+  }
+
+  is_distinct and every i, target in entries {
+    overlap.never_needed(target.chime, tune, tune) and every j, other in entries {
+      i == j or overlap.never_needed(target.chime, tune, other.chime)
+    }
+  }
+}
+
 // Gives the room this chime, or else returns the reason not to.
 pub fn Board.offer(edit self, room: Room, candidate: Chime) -> Objection? {
   require room.in_use is none
   claim @minimum == old @minimum
   claim @entries
     == if result is none { old @entries + [Entry { room, chime: candidate }] } else { old @entries }
+
+  // A tune is never refused for an overlap that would be just as misleading without it.
+  claim if result == :overlap { not is_blameless(old @entries, candidate) }
 
   if shares_beginning(@entries, candidate) { return :beginning }
   if is_too_close(@entries, candidate, @minimum) { return :too_close }

@@ -1,3 +1,6 @@
+import ./mixing
+import ./samples { FewTunes, Tune }
+
 fn rooms_with(chimes: [Str]) -> List<Room> {
   var rooms = List<Room>()
   for index, notation in chimes {
@@ -61,6 +64,30 @@ test "a new chime isn't blamed when one chime in use is heard inside another" {
 test "a new chime is blamed if it supplies a missing note at another timing" {
   expect objection_to("C5 C5 C5 C5", ["E5 - C5", "G5 - E5 - C5 - E5"]) == :overlap
   expect objection_to("E5 E5 E5 E5", ["E5 - C5", "C5 - - E5 - C5"]) == :overlap
+}
+
+// Whether the tune is imitated, or is part of an imitation that isn't heard once it's silenced.
+fn is_to_blame(tune: Chime, in_use: [Chime]) -> Bool {
+  for target in in_use {
+    if not mixing.timings(target, tune, tune).is_empty() { return true }
+    for other in in_use {
+      if not mixing.timings(tune, target, other).is_empty() { return true }
+      if other == target { continue }
+      for (_, start) in mixing.timings(target, tune, other) {
+        if not mixing.is_heard(target, [(other, start)]) { return true }
+      }
+    }
+  }
+
+  false
+}
+
+test "a tune is refused for an overlap just when it's to blame" (tunes: FewTunes, offered: Tune) {
+  var board = Board(samples.rooms_using(tunes), 1)
+  (tune, in_use) = (offered.chime(), board.entries.map(entry => entry.chime))
+  objection = board.offer(Room { number: 9, name: "new", urgency: :normal, in_use: none }, tune)
+  if objection is some(:beginning | :too_close) { return }
+  expect (objection == :overlap) == is_to_blame(tune, in_use)
 }
 
 test "a tie for the closest chime doesn't depend on the order of the entries" {

@@ -57,6 +57,20 @@ pub spec fn never_imitate(target: Chime, a: Chime, b: Chime) -> Bool {
   every a_start: Int, b_start: Int { not imitate_at(target, a, a_start, b, b_start) }
 }
 
+spec fn strikes_all(target: Chime, played: Chime, start: Int) -> Bool {
+  every step in 0..target.steps.size {
+    target.steps[step] is none or bell_at(played, step - start) == target.steps[step]
+  }
+}
+
+// Whenever the two imitate the target, `b` strikes all of its notes, so `a` supplies none.
+pub spec fn never_needed(target: Chime, a: Chime, b: Chime) -> Bool {
+  opaque
+  every a_start: Int, b_start: Int {
+    if imitate_at(target, a, a_start, b, b_start) { strikes_all(target, b, b_start) }
+  }
+}
+
 // One ring is the same as two at once, since a bell that's struck twice at once sounds once.
 pub spec fn never_inside(target: Chime, a: Chime) -> Bool {
   opaque
