@@ -16,11 +16,13 @@
 1. A chime that's already in use stays note for note as it was.
 2. No chime is the beginning of another.
 3. Every new chime differs from all the rest by at least the minimum that I chose.
-4. Two calls that ring together never imitate a third room, unless all of those chimes were
-   already in use.
-5. Every room gets a chime, or is named as left without one.
-6. A new chime uses only the bells that I have.
-7. Each WAV plays the chime that it's meant to, and the answer key says what the quiz plays.
+4. No two calls imitate a new chime, and no new chime supplies a missing note to an imitation of
+   another room.
+5. A tune is refused for an overlap only if it's the one imitated, or one of its notes is needed
+   for the imitation.
+6. Every room gets a chime, or is named as left without one.
+7. A new chime uses only the bells that I have.
+8. Each WAV plays the chime that it's meant to, and the answer key says what the quiz plays.
 
 ## Other rules
 

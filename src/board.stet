@@ -28,13 +28,22 @@ pub type Board { pub readonly minimum: Minimum, pub readonly entries: List<Entry
     }
   }
 
-  // No two calls imitate a third room at any timing, unless all of the chimes were in use.
+  // No two calls imitate a new chime, at any timing.
   claim every i, target in @entries {
     every j, a in @entries {
       every k, b in @entries {
-        if i != j and i != k and (target.is_new() or a.is_new() or b.is_new()) {
+        if i != j and i != k and target.is_new() {
           overlap.never_imitate(target.chime, a.chime, b.chime)
         }
+      }
+    }
+  }
+
+  // No new chime supplies a missing note to an imitation of another room, at any timing.
+  claim every i, target in @entries {
+    every j, a in @entries {
+      every k, b in @entries {
+        if i != j and i != k and a.is_new() { overlap.never_needed(target.chime, a.chime, b.chime) }
       }
     }
   }
@@ -93,6 +102,7 @@ pub fn Board.offer(edit self, room: Room, candidate: Chime) -> Objection? {
   // A tune is never refused for an overlap that would be just as misleading without it.
   claim if result == :overlap { not is_blameless(old @entries, candidate) }
 
+  proof overlap.imitations_are_inside_or_joint()
   if shares_beginning(@entries, candidate) { return :beginning }
   if is_too_close(@entries, candidate, @minimum) { return :too_close }
   if helps_imitate(@entries, candidate) or is_imitated(@entries, candidate) { return :overlap }
@@ -110,55 +120,61 @@ fn is_too_close(entries: [Entry], candidate: Chime, minimum: Minimum) -> Bool {
   entries.any(other => difference.between(candidate, other.chime) < minimum)
 }
 
-fn can_imitate(target: Chime, a: Chime, b: Chime) -> Bool {
-  claim result != overlap.never_imitate(target, a, b)
-  claim result != overlap.never_imitate(target, b, a)
+fn imitate_jointly(target: Chime, a: Chime, b: Chime) -> Bool {
+  claim result != overlap.never_jointly(target, a, b)
+  claim result != overlap.never_jointly(target, b, a)
 
-  overlap.imitation(target, a, b) is not none
+  overlap.joint_imitation(target, a, b) is not none
 }
 
 // A chime is paired with itself too, since an impatient guest rings twice.
 fn is_imitated(entries: [Entry], candidate: Chime) -> Bool {
   claim result != every a in entries {
-    every b in entries { overlap.never_imitate(candidate, a.chime, b.chime) }
+    overlap.never_inside(candidate, a.chime)
+      and every b in entries { overlap.never_jointly(candidate, a.chime, b.chime) }
   }
 
   for a in 0..entries.size {
     invariant every i in 0..a {
-      every j in 0..a {
-        overlap.never_imitate(candidate, entries[i].chime, entries[j].chime)
+      overlap.never_inside(candidate, entries[i].chime) and every j in 0..a {
+        overlap.never_jointly(candidate, entries[i].chime, entries[j].chime)
       }
     }
 
+    if overlap.is_heard_inside(candidate, entries[a].chime) { return true }
     for b in 0..a + 1 {
       invariant every j in 0..b {
-        overlap.never_imitate(candidate, entries[a].chime, entries[j].chime)
-          and overlap.never_imitate(candidate, entries[j].chime, entries[a].chime)
+        overlap.never_jointly(candidate, entries[a].chime, entries[j].chime)
+          and overlap.never_jointly(candidate, entries[j].chime, entries[a].chime)
       }
 
-      if can_imitate(candidate, entries[a].chime, entries[b].chime) { return true }
+      if imitate_jointly(candidate, entries[a].chime, entries[b].chime) { return true }
     }
   }
 
   false
 }
 
-// Without this, a later chime could spoil one that was safe when it was chosen.
+// Without this, a later chime could spoil one that was safe when it was chosen. The candidate isn't
+// to blame for a target that's heard inside its partner.
 fn helps_imitate(entries: [Entry], candidate: Chime) -> Bool {
   claim result != every i, target in entries {
-    overlap.never_imitate(target.chime, candidate, candidate) and every j, other in entries {
-      if i != j {
-        overlap.never_imitate(target.chime, candidate, other.chime)
-          and overlap.never_imitate(target.chime, other.chime, candidate)
+    overlap.never_inside(target.chime, candidate)
+      and overlap.never_jointly(target.chime, candidate, candidate)
+      and every j, other in entries {
+        if i != j {
+          overlap.never_jointly(target.chime, candidate, other.chime)
+            and overlap.never_jointly(target.chime, other.chime, candidate)
+        }
       }
-    }
   }
 
   for target in 0..entries.size {
-    if can_imitate(entries[target].chime, candidate, candidate) { return true }
+    if overlap.is_heard_inside(entries[target].chime, candidate) { return true }
+    if imitate_jointly(entries[target].chime, candidate, candidate) { return true }
     for partner in 0..entries.size {
       if partner == target { continue }
-      if can_imitate(entries[target].chime, candidate, entries[partner].chime) { return true }
+      if imitate_jointly(entries[target].chime, candidate, entries[partner].chime) { return true }
     }
   }
 

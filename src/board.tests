@@ -55,7 +55,7 @@ test "a room that rings twice mustn't imitate another" {
 
 test "a new chime isn't blamed when one chime in use is heard inside another" {
   expect objection_to("D5 F5 G5 B5", ["C5", "E5 - C5"]) is none
-  expect objection_to("D5 F5 G5 B5", ["E5 - C5", "G5 - E5 - C5"]) is none
+  expect objection_to("F5 A5 B5 - D6", ["E5 - C5", "G5 - E5 - C5"]) is none
 
   // This one strikes the E5 too, but that's never the note that's missing.
   expect objection_to("E5 E5 E5 E5", ["E5 - C5", "G5 - E5 - C5"]) is none
@@ -64,6 +64,10 @@ test "a new chime isn't blamed when one chime in use is heard inside another" {
 test "a new chime is blamed if it supplies a missing note at another timing" {
   expect objection_to("C5 C5 C5 C5", ["E5 - C5", "G5 - E5 - C5 - E5"]) == :overlap
   expect objection_to("E5 E5 E5 E5", ["E5 - C5", "C5 - - E5 - C5"]) == :overlap
+}
+
+test "a new chime is blamed if it completes the longer of the two" {
+  expect objection_to("D5 F5 G5 B5", ["E5 - C5", "G5 - E5 - C5"]) == :overlap
 }
 
 // Whether the tune is imitated, or is part of an imitation that isn't heard once it's silenced.

@@ -85,13 +85,17 @@ test "every rule holds for any small inn" (rooms: Rooms, minimum: SmallMinimum, 
     for j, other in entries {
       if i == j { continue }
       expect not other.chime.notation().starts_with(entry.chime.notation())
+      if entry.is_new() or other.is_new() {
+        expect not overlap.is_heard_inside(entry.chime, other.chime)
+      }
+
       if entry.is_new() {
         expect difference.between(entry.chime, other.chime) >= minimum
       }
 
       for k, third in entries {
         if k != i and (entry.is_new() or other.is_new() or third.is_new()) {
-          expect overlap.imitation(entry.chime, other.chime, third.chime) is none
+          expect overlap.joint_imitation(entry.chime, other.chime, third.chime) is none
         }
       }
     }

@@ -3,6 +3,9 @@
 // They imitate it if between them they strike each of its notes, on the same bell and at the same
 // time, with few stray notes in between. What they play before and after doesn't matter, since a
 // listener may catch only the middle.
+//
+// That happens in one of two ways. Either the target is heard inside one of them, whatever the
+// other does, or they imitate it jointly, and each supplies a note that the other misses.
 part proofs/overlap
 
 import ./chime { Chime }
@@ -77,6 +80,17 @@ pub spec fn never_inside(target: Chime, a: Chime) -> Bool {
   every start: Int { not imitate_at(target, a, start, a, start) }
 }
 
+spec fn jointly_at(target: Chime, a: Chime, a_start: Int, b: Chime, b_start: Int) -> Bool {
+  imitate_at(target, a, a_start, b, b_start)
+    and not strikes_all(target, a, a_start)
+    and not strikes_all(target, b, b_start)
+}
+
+pub spec fn never_jointly(target: Chime, a: Chime, b: Chime) -> Bool {
+  opaque
+  every a_start: Int, b_start: Int { not jointly_at(target, a, a_start, b, b_start) }
+}
+
 // Whether one ring of `a` imitates the target, with no help.
 pub fn is_heard_inside(target: Chime, a: Chime) -> Bool {
   claim result != never_inside(target, a)
@@ -93,13 +107,14 @@ pub fn is_heard_inside(target: Chime, a: Chime) -> Bool {
   false
 }
 
-// Returns a timing at which `a` and `b` imitate the target, or none if there isn't one.
-pub fn imitation(target: Chime, a: Chime, b: Chime) -> Timing? {
-  claim if result is some(found) { imitate_at(target, a, found.a_start, b, found.b_start) }
-  claim if result is none { never_imitate(target, a, b) and never_imitate(target, b, a) }
+// Returns a timing at which `a` and `b` imitate the target and both are needed, if there is one.
+pub fn joint_imitation(target: Chime, a: Chime, b: Chime) -> Timing? {
+  claim if result is some(found) { jointly_at(target, a, found.a_start, b, found.b_start) }
+  claim (result is none) == never_jointly(target, a, b)
+  claim (result is none) == never_jointly(target, b, a)
 
   prove every a_start: Int, b_start: Int {
-    imitate_at(target, a, a_start, b, b_start) == imitate_at(target, b, b_start, a, a_start)
+    jointly_at(target, a, a_start, b, b_start) == jointly_at(target, b, b_start, a, a_start)
   } by {
     strays_ignore_order(target, a, a_start, b, b_start, target.steps.size)
   }
@@ -109,40 +124,34 @@ pub fn imitation(target: Chime, a: Chime, b: Chime) -> Timing? {
   Timing { a_start: swapped.b_start, b_start: swapped.a_start }
 }
 
-// Looks for an imitation in which `a` strikes the target's first note. Then `b` has to strike the
-// first note that `a` misses, so only a few timings need to be tried.
+// Looks for a joint imitation in which `a` strikes the target's first note. Then `b` has to strike
+// the first note that `a` misses, so only a few timings need to be tried.
 fn led_by_first(target: Chime, a: Chime, b: Chime) -> Timing? {
-  claim if result is some(found) { imitate_at(target, a, found.a_start, b, found.b_start) }
+  claim if result is some(found) { jointly_at(target, a, found.a_start, b, found.b_start) }
   claim if result is none {
     every a_start: Int, b_start: Int {
-      if bell_at(a, -a_start) == target.steps[0] { not imitate_at(target, a, a_start, b, b_start) }
+      if bell_at(a, -a_start) == target.steps[0] { not jointly_at(target, a, a_start, b, b_start) }
     }
   }
 
   for i in 0..a.steps.size {
     invariant every a_start: Int, b_start: Int {
       if -a_start < i and bell_at(a, -a_start) == target.steps[0] {
-        not imitate_at(target, a, a_start, b, b_start)
+        not jointly_at(target, a, a_start, b, b_start)
       }
     }
 
     if a.steps[i] != target.steps[0] { continue }
-    if first_missed(target, a, -i) is some(missed) {
-      for j in 0..b.steps.size {
-        invariant every b_start: Int {
-          if missed - b_start < j { not imitate_at(target, a, -i, b, b_start) }
-        }
-
-        if b.steps[j] != target.steps[missed] { continue }
-        timing = Timing { a_start: -i, b_start: missed - j }
-        if sounds_like(target, a, b, timing) { return timing }
+    missed = first_missed(target, a, -i) else continue
+    for j in 0..b.steps.size {
+      invariant every b_start: Int {
+        if missed - b_start < j { not jointly_at(target, a, -i, b, b_start) }
       }
-    } else {
-      // `a` has all the notes by itself, so `b` does least harm by joining at the last moment.
-      timing = Timing { a_start: -i, b_start: target.steps.size - 1 }
-      if sounds_like(target, a, b, timing) { return timing }
-      prove every b_start: Int { not imitate_at(target, a, -i, b, b_start) } by {
-        joining_last_adds_no_strays(target, a, -i, b, b_start, target.steps.size)
+
+      if b.steps[j] != target.steps[missed] { continue }
+      timing = Timing { a_start: -i, b_start: missed - j }
+      if sounds_like(target, a, b, timing) and first_missed(target, b, timing.b_start) is not none {
+        return timing
       }
     }
   }
@@ -151,6 +160,13 @@ fn led_by_first(target: Chime, a: Chime, b: Chime) -> Timing? {
 }
 
 fn first_missed(target: Chime, a: Chime, start: Int) -> Int? {
+  claim (result is none) == strikes_all(target, a, start)
+  claim if result is some(step) {
+    0 <= step < target.steps.size
+      and target.steps[step] is not none
+      and bell_at(a, step - start) != target.steps[step]
+  }
+
   for step, wanted in target.steps {
     if wanted is not none and a.struck_at(step - start) != wanted { return step }
   }

@@ -67,7 +67,7 @@ fn warnings(board: Board, step_ms: Int) -> Text {
 fn first_imitation(target: Entry, others: [Entry], step_ms: Int) -> Text? {
   for index, a in others {
     for b in others[index..] {
-      timing = overlap.imitation(target.chime, a.chime, b.chime) else continue
+      timing = overlap.joint_imitation(target.chime, a.chime, b.chime) else continue
       delay_ms = (timing.b_start - timing.a_start) * step_ms
       (first, second) = if delay_ms >= 0 { (a.room, b.room) } else { (b.room, a.room) }
       return if a.room.number == b.room.number {
