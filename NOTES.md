@@ -2,14 +2,7 @@
 
 ## Open questions about the spec
 
-- **What if one chime in use is already the beginning of another?** They can't both stay as they
-  were in a set where no chime begins another. The plan is refused, and both rooms are named.
-- **What if chimes in use are too alike, or can imitate each other?** The spec asks this only of
-  new chimes, so they stay, with a warning.
-- **How close does an overlap have to come to count as an imitation?** Here, every note of the
-  chime has to sound on its own bell at its own time, with at most one stray note for every three
-  of them in between. What rings before and after is ignored. A room that rings twice counts as a
-  pair. Nobody has tried this, or the measure of difference, on listeners.
+None.
 
 ## Rules that must always hold
 
@@ -30,6 +23,9 @@
   That includes an identical chime, but not the same tune in another key.
 - A chime in use may have pitches that aren't among the bells, and any length that fits in a WAV.
   It's one note at a time, and is played at the plan's step, which is from 20 to 2000 ms.
+- When a plan is refused because one chime in use begins another, both rooms are named.
+- Chimes in use that can imitate each other stay, with a warning, as do those that are too alike.
+- What rings before an imitation's first note or after its last is ignored.
 - If a chime in use is heard inside another, its warning says so, in place of how two calls could
   imitate it. It names the first such room in the plan.
 - A pitch is written back in one spelling, so G#5 becomes Ab5. Waits after the last note are dropped.
