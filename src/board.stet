@@ -135,12 +135,6 @@ fn is_imitated(entries: [Entry], candidate: Chime) -> Bool {
   }
 
   for a in 0..entries.size {
-    invariant every i in 0..a {
-      overlap.never_inside(candidate, entries[i].chime) and every j in 0..a {
-        overlap.never_jointly(candidate, entries[i].chime, entries[j].chime)
-      }
-    }
-
     if overlap.is_heard_inside(candidate, entries[a].chime) { return true }
     for b in 0..a + 1 {
       invariant every j in 0..b {

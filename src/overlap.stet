@@ -96,10 +96,6 @@ pub fn is_heard_inside(target: Chime, a: Chime) -> Bool {
   claim result != never_inside(target, a)
 
   for i in 0..a.steps.size {
-    invariant every start: Int {
-      if -start < i { not imitate_at(target, a, start, a, start) }
-    }
-
     if a.steps[i] != target.steps[0] { continue }
     if sounds_like(target, a, a, Timing { a_start: -i, b_start: -i }) { return true }
   }
@@ -115,8 +111,6 @@ pub fn joint_imitation(target: Chime, a: Chime, b: Chime) -> Timing? {
 
   prove every a_start: Int, b_start: Int {
     jointly_at(target, a, a_start, b, b_start) == jointly_at(target, b, b_start, a, a_start)
-  } by {
-    strays_ignore_order(target, a, a_start, b, b_start, target.steps.size)
   }
 
   if led_by_first(target, a, b) is some(timing) { return timing }

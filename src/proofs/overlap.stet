@@ -57,6 +57,7 @@ proof fn inside_or_joint(target: Chime, a: Chime, b: Chime) {
   prove every start: Int {
     if imitate_at(target, a, start, a, start) { imitate_at(target, a, start, b, end) }
   } by {
+    // `b` adds no strays from there.
     partner_only_adds_strays(target, a, start, b, end, end)
   }
 
@@ -80,6 +81,7 @@ pub proof fn imitations_are_inside_or_joint() {
     never_imitate(target, a, b)
       == (never_inside(target, a) and never_inside(target, b) and never_jointly(target, a, b))
   } by {
+    // This is the other half of the same lemma.
     inside_or_joint(target, a, b)
   }
 }
