@@ -22,9 +22,7 @@ pub type Board { pub readonly minimum: Minimum, pub readonly entries: List<Entry
   // Every new chime meets the minimum difference from all the rest.
   claim every i, a in @entries {
     every j, b in @entries {
-      if i != j and a.is_new() {
-        difference.total(difference.moves(a.chime), difference.moves(b.chime)) >= @minimum
-      }
+      if i != j and a.is_new() { difference.of_chimes(a.chime, b.chime) >= @minimum }
     }
   }
 

@@ -32,6 +32,19 @@ pub fn Chime.notation(self) -> Text {
 }
 
 pub fn Chime.notes(self) -> List<Note> {
+  // Each strike is listed once, in order, and nothing else is.
+  claim every note in result {
+    0 <= note.step < @steps.size and @steps[note.step] == note.pitch
+  }
+
+  claim every j in 0..result.size {
+    every i in 0..j { result[i].step < result[j].step }
+  }
+
+  claim every step, struck in @steps {
+    struck is none or any note in result { note.step == step }
+  }
+
   var notes = List<Note>()
   for step, struck in @steps {
     if struck is some(bell) { notes.push(Note { step, pitch: bell }) }

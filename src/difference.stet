@@ -12,11 +12,29 @@ pub type Aspect = rhythm | shape
 // An interval of more than this many semitones is heard as a leap.
 const widest_small_interval = 4
 
+// The moves that end in a chime's first `end` steps. Each goes to a strike from the one before it.
+spec fn moves_within(chime: Chime, end: Int) -> [Move] {
+  claim every move in result { move.gap > 0 }
+
+  if not (1 < end <= chime.steps.size) { return [] }
+  earlier = moves_within(chime, end - 1)
+  to = chime.steps[end - 1] else return earlier
+  from_step = chime.steps[..end - 1].find_last_where(step => step is not none) else return earlier
+  from = chime.steps[from_step] else return earlier
+  earlier + [Move { gap: end - 1 - from_step, interval: to - from }]
+}
+
 pub fn moves(chime: Chime) -> List<Move> {
+  claim result == moves_within(chime, chime.steps.size)
+
   notes = chime.notes()
   var found = List<Move>()
   for i in 1..notes.size {
+    invariant found == moves_within(chime, notes[i - 1].step + 1)
+
     (from, to) = (notes[i - 1], notes[i])
+    prove every step in from.step + 1..to.step { chime.steps[step] is none }
+    proof waits_add_no_move(chime, from.step + 1, to.step)
     found.push(Move { gap: to.step - from.step, interval: to.pitch - from.pitch })
   }
 
@@ -53,14 +71,20 @@ spec fn change_cost(aspect: Aspect, a: Move, b: Move) -> Int {
 // The cheapest way to turn the first `i` moves of `a` into the first `j` of `b`.
 spec fn distance(aspect: Aspect, a: [Move], i: Int, b: [Move], j: Int) -> Int {
   decreases i + j
+  claim if i >= 0 and j >= 0 { result >= 0 }
 
   if not (0 < i <= a.size and 0 < j <= b.size) { return i + j }
   dropped = 1 + min(distance(aspect, a, i - 1, b, j), distance(aspect, a, i, b, j - 1))
   min(dropped, distance(aspect, a, i - 1, b, j - 1) + change_cost(aspect, a[i - 1], b[j - 1]))
 }
 
-pub spec fn total(a: [Move], b: [Move]) -> Int {
+spec fn total(a: [Move], b: [Move]) -> Int {
   distance(:rhythm, a, a.size, b, b.size) + distance(:shape, a, a.size, b, b.size)
+}
+
+pub spec fn of_chimes(a: Chime, b: Chime) -> Int {
+  opaque
+  total(moves_within(a, a.steps.size), moves_within(b, b.steps.size))
 }
 
 // The edit distance: the fewest points that turn `a` into `b`, where adding or dropping a move
@@ -94,4 +118,28 @@ pub fn between_moves(a: [Move], b: [Move]) -> Int {
   in_aspect(:rhythm, a, b) + in_aspect(:shape, a, b)
 }
 
-pub fn between(a: Chime, b: Chime) -> Int { between_moves(moves(a), moves(b)) }
+pub fn between(a: Chime, b: Chime) -> Int {
+  claim result == of_chimes(a, b) and result == of_chimes(b, a)
+
+  between_moves(moves(a), moves(b))
+}
+
+// Staff who can't name a pitch would confuse a tune with itself in another key, so such a pair has
+// to fall short of every minimum.
+pub proof fn another_key_is_no_different(a: Chime, b: Chime, semitones: Int) {
+  require a.steps.size == b.steps.size
+  require every step in 0..a.steps.size {
+    if a.steps[step] is some(bell) {
+      b.steps[step] == bell + semitones
+    } else {
+      b.steps[step] is none
+    }
+  }
+
+  claim of_chimes(a, b) == 0
+
+  same_moves_in_another_key(a, b, semitones, a.steps.size)
+  found = moves_within(a, a.steps.size)
+  same_moves_cost_nothing(:rhythm, found, found.size)
+  same_moves_cost_nothing(:shape, found, found.size)
+}
