@@ -51,6 +51,19 @@ pub type Objection = beginning | too_close | overlap
 // Two rooms whose chimes in use can't both be kept, since one is the beginning of the other.
 pub data Clash { shorter: Text, longer: Text }
 
+pub spec fn is_real_clash(rooms: [Room], clash: Clash) -> Bool {
+  any i, a in rooms {
+    any j, b in rooms {
+      i != j
+        and a.name == clash.shorter
+        and b.name == clash.longer
+        and a.in_use is some(shorter)
+        and b.in_use is some(longer)
+        and shorter.steps.is_prefix_of(longer.steps)
+    }
+  }
+}
+
 // Starts a board with the chimes that these rooms already have.
 pub fn Board.new(rooms: [Room], minimum: Minimum) -> Board {
   claim if succeeds { result.minimum == minimum }
@@ -58,8 +71,15 @@ pub fn Board.new(rooms: [Room], minimum: Minimum) -> Board {
     result.entries.map(entry => entry.room) == rooms.filter(room => room.in_use is not none)
   }
 
+  // A plan is only refused for a real clash, and the two rooms are named.
+  claim if fails clash { is_real_clash(rooms, clash) }
+
   var entries = List<Entry>()
-  for room in rooms {
+  for at, room in rooms {
+    invariant every entry in entries {
+      entry.room.in_use == entry.chime and rooms[..at].has(entry.room)
+    }
+
     in_use = room.in_use else continue
     for earlier in entries {
       if earlier.chime.is_beginning_of(in_use) {
@@ -77,6 +97,18 @@ pub fn Board.new(rooms: [Room], minimum: Minimum) -> Board {
   Board { minimum, entries }
 }
 
+// The tune isn't the beginning of any chime, and none is the beginning of it.
+spec fn begins_apart(entries: [Entry], tune: Chime) -> Bool {
+  every other in entries {
+    not tune.steps.is_prefix_of(other.chime.steps)
+      and not other.chime.steps.is_prefix_of(tune.steps)
+  }
+}
+
+spec fn meets_minimum(entries: [Entry], tune: Chime, minimum: Int) -> Bool {
+  every other in entries { difference.of_chimes(tune, other.chime) >= minimum }
+}
+
 // No two calls imitate the tune, and none of its notes is needed to imitate another room.
 spec fn is_blameless(entries: [Entry], tune: Chime) -> Bool {
   is_distinct = every a in entries {
@@ -90,12 +122,25 @@ spec fn is_blameless(entries: [Entry], tune: Chime) -> Bool {
   }
 }
 
+// The tune could join these chimes without breaking any rule.
+pub spec fn is_acceptable(entries: [Entry], tune: Chime, minimum: Int) -> Bool {
+  opaque
+  begins_apart(entries, tune)
+    and meets_minimum(entries, tune, minimum)
+    and is_blameless(entries, tune)
+}
+
 // Gives the room this chime, or else returns the reason not to.
 pub fn Board.offer(edit self, room: Room, candidate: Chime) -> Objection? {
   require room.in_use is none
   claim @minimum == old @minimum
   claim @entries
     == if result is none { old @entries + [Entry { room, chime: candidate }] } else { old @entries }
+
+  // A tune is accepted whenever it can be, and the reason for a refusal is a true one.
+  claim (result is none) == is_acceptable(old @entries, candidate, @minimum)
+  claim if result == :beginning { not begins_apart(old @entries, candidate) }
+  claim if result == :too_close { not meets_minimum(old @entries, candidate, @minimum) }
 
   // A tune is never refused for an overlap that would be just as misleading without it.
   claim if result == :overlap { not is_blameless(old @entries, candidate) }
@@ -109,12 +154,16 @@ pub fn Board.offer(edit self, room: Room, candidate: Chime) -> Objection? {
 }
 
 fn shares_beginning(entries: [Entry], candidate: Chime) -> Bool {
+  claim result != begins_apart(entries, candidate)
+
   entries.any(other => {
     other.chime.is_beginning_of(candidate) or candidate.is_beginning_of(other.chime)
   })
 }
 
 fn is_too_close(entries: [Entry], candidate: Chime, minimum: Minimum) -> Bool {
+  claim result != meets_minimum(entries, candidate, minimum)
+
   entries.any(other => difference.between(candidate, other.chime) < minimum)
 }
 
