@@ -5,6 +5,7 @@ import ./board { Board, Entry, Objection }
 import ./candidates
 import ./chime { Chime }
 import ./difference { Move }
+import ./pitch { Pitch }
 import ./plan { Plan, Room, Urgency }
 
 // What became of the candidates for one urgency.
@@ -32,7 +33,8 @@ type Candidate {
 
 // The candidates that haven't been used or refused. The board only grows, so a tune that's refused
 // once would be refused again. `compared` is how many of the board's entries they've met.
-type Pool { waiting: List<Candidate>, compared: Size, tally: Tally }
+type Pool { waiting: List<Candidate>, compared: Size, tally: Tally, all: ProofOnly<List<Chime>> }
+  claim every candidate in @waiting { @all.has(candidate.tune) }
 
 // Beyond this much over the minimum, more difference isn't worth a longer or clumsier tune.
 const ample_margin = 2
@@ -48,10 +50,20 @@ spec fn accounts_for(composition: Composition, rooms: [Room]) -> Bool {
   }
 }
 
+// Each new chime uses only these bells, and suits its room's urgency.
+spec fn new_chimes_fit(entries: [Entry], bells: [Pitch]) -> Bool {
+  every entry in entries {
+    if entry.is_new() {
+      candidates.uses_only(entry.chime, bells) and candidates.suits(entry.chime, entry.room.urgency)
+    }
+  }
+}
+
 // `per_rhythm` limits the search. It's how many melodies to try in each rhythm.
 pub fn compose(plan: Plan, seed: Int, per_rhythm: Size) -> Composition {
   claim if succeeds { result.board.minimum == plan.minimum }
   claim if succeeds { accounts_for(result, plan.rooms) }
+  claim if succeeds { new_chimes_fit(result.board.entries, plan.bells) }
 
   claim if succeeds {
     every left in result.left_out { left.room.in_use is none }
@@ -72,6 +84,7 @@ fn Composition.shortfall(self) -> List<Int> {
 fn attempt(plan: Plan, aim: Aim, seed: Int, per_rhythm: Size) -> Composition {
   claim if succeeds { result.board.minimum == plan.minimum }
   claim if succeeds { accounts_for(result, plan.rooms) }
+  claim if succeeds { new_chimes_fit(result.board.entries, plan.bells) }
 
   claim if succeeds {
     every left in result.left_out { left.room.in_use is none }
@@ -79,7 +92,7 @@ fn attempt(plan: Plan, aim: Aim, seed: Int, per_rhythm: Size) -> Composition {
 
   var board = Board(plan.rooms, plan.minimum), left_out = List<LeftOut>()
   for done, urgency in Urgency.all {
-    invariant board.minimum == plan.minimum
+    invariant board.minimum == plan.minimum and new_chimes_fit(board.entries, plan.bells)
     invariant every left in left_out { left.room.in_use is none }
     invariant every any_room: Room {
       times_listed(any_room, board.entries, left_out)
@@ -96,8 +109,12 @@ fn attempt(plan: Plan, aim: Aim, seed: Int, per_rhythm: Size) -> Composition {
     var pool = Pool(candidates.generate(urgency, plan.bells, per_rhythm, edit rng))
     spec (entries_before, left_before) = (board.entries, left_out)
     for at, room in rooms {
-      invariant board.minimum == plan.minimum
+      invariant board.minimum == plan.minimum and new_chimes_fit(board.entries, plan.bells)
       invariant every left in left_out { left.room.in_use is none }
+      invariant every tune in pool.all {
+        candidates.uses_only(tune, plan.bells) and candidates.suits(tune, urgency)
+      }
+
       invariant every any_room: Room {
         times_listed(any_room, board.entries, left_out)
           == times_listed(any_room, entries_before, left_before) + rooms[..at].count_of(any_room)
@@ -113,19 +130,25 @@ fn attempt(plan: Plan, aim: Aim, seed: Int, per_rhythm: Size) -> Composition {
 }
 
 fn Pool.new(generated: candidates.Candidates) -> Pool {
+  claim result.all == generated.tunes
+
   waiting = generated.tunes.map(tune => {
     moves = difference.moves(tune)
     Candidate { tune, moves, awkwardness: candidates.awkwardness(moves) }
   })
 
   tally = Tally { tried: waiting.size, is_complete: generated.is_complete }
-  Pool { waiting, compared: 0, tally }
+  Pool { waiting, compared: 0, tally, all: proof_only(generated.tunes) }
 }
 
 // Returns false if the board refused every candidate.
 fn Pool.place(edit self, room: Room, aim: Aim, edit board: Board) -> Bool {
   require room.in_use is none
-  claim board.minimum == old board.minimum
+  claim board.minimum == old board.minimum and @all == old @all
+  claim every entry in board.entries {
+    (old board.entries).has(entry) or (entry.room == room and @all.has(entry.chime))
+  }
+
   claim every other: Room {
     board.entries.count(entry => entry.room == other)
       == (old board.entries).count(entry => entry.room == other) + Int(result and other == room)
@@ -134,6 +157,7 @@ fn Pool.place(edit self, room: Room, aim: Aim, edit board: Board) -> Bool {
   @rank(aim, board)
   while @waiting.pop() is some(candidate) {
     invariant board.minimum == old board.minimum and board.entries == old board.entries
+    invariant @all == old @all
 
     objection = board.offer(room, candidate.tune) else return true
     @tally.count(objection)
@@ -144,6 +168,8 @@ fn Pool.place(edit self, room: Room, aim: Aim, edit board: Board) -> Bool {
 
 // Sorts the candidates so that the best is last.
 fn Pool.rank(edit self, aim: Aim, board: Board) {
+  claim @all == old @all
+
   for entry in board.entries[@compared..] {
     moves = difference.moves(entry.chime)
     for edit candidate in @waiting {
