@@ -130,6 +130,14 @@ pub spec fn is_acceptable(entries: [Entry], tune: Chime, minimum: Int) -> Bool {
     and is_blameless(entries, tune)
 }
 
+// More chimes never make a tune acceptable, so one that's refused needn't be offered again.
+pub proof fn refusals_stand(earlier: [Entry], later: [Entry], minimum: Int) {
+  require earlier.is_prefix_of(later)
+  claim every tune: Chime {
+    if is_acceptable(later, tune, minimum) { is_acceptable(earlier, tune, minimum) }
+  }
+}
+
 // Gives the room this chime, or else returns the reason not to.
 pub fn Board.offer(edit self, room: Room, candidate: Chime) -> Objection? {
   require room.in_use is none
@@ -141,6 +149,9 @@ pub fn Board.offer(edit self, room: Room, candidate: Chime) -> Objection? {
   claim (result is none) == is_acceptable(old @entries, candidate, @minimum)
   claim if result == :beginning { not begins_apart(old @entries, candidate) }
   claim if result == :too_close { not meets_minimum(old @entries, candidate, @minimum) }
+
+  // No other room can have it afterward.
+  claim not is_acceptable(@entries, candidate, @minimum)
 
   // A tune is never refused for an overlap that would be just as misleading without it.
   claim if result == :overlap { not is_blameless(old @entries, candidate) }

@@ -74,15 +74,11 @@ pub proof fn more_urgent_is_quicker(a: Chime, a_urgency: Urgency, b: Chime, b_ur
 pub data Candidates { tunes: List<Chime>, is_complete: Bool }
 
 // Returns different tunes in a random order, with at most `per_rhythm` in each rhythm.
-pub fn generate(
-  urgency: Urgency,
-  bells: [Pitch],
-  per_rhythm: Size,
-  edit rng: random.Rng,
-) -> Candidates {
+pub fn generate(urgency: Urgency, bells: [Pitch], per_rhythm: Size, seed: Int) -> Candidates {
   require bells.size > 0
   claim every found in result.tunes { uses_only(found, bells) and suits(found, urgency) }
 
+  var rng = random.stream(seed, Int(urgency))
   var tunes = List<Chime>(), is_complete = true
   for gaps in rhythms(urgency) {
     invariant every found in tunes { uses_only(found, bells) and suits(found, urgency) }

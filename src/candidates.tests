@@ -1,6 +1,5 @@
 fn generated(urgency: Urgency, bells: [Pitch], per_rhythm: Size) -> Candidates {
-  var rng = random.new(1)
-  generate(urgency, bells, per_rhythm, edit rng)
+  generate(urgency, bells, per_rhythm, seed: 1)
 }
 
 test "with few bells, every tune is tried once" {

@@ -1,7 +1,6 @@
 // Chooses a chime for each room that needs one. The most urgent rooms choose first, and each takes
 // the best candidate that the board accepts.
-import random
-import ./board { Board, Entry, Objection }
+import ./board { Board, Entry, Objection, is_acceptable, is_real_clash, refusals_stand }
 import ./candidates
 import ./chime { Chime }
 import ./difference { Move }
@@ -32,7 +31,8 @@ type Candidate {
 }
 
 // The candidates that haven't been used or refused. The board only grows, so a tune that's refused
-// once would be refused again. `compared` is how many of the board's entries they've met.
+// once would be refused again. `compared` is how many of the board's entries they've met, and
+// `all` is the tunes that the pool began with.
 type Pool { waiting: List<Candidate>, compared: Size, tally: Tally, all: ProofOnly<List<Chime>> }
   claim every candidate in @waiting { @all.has(candidate.tune) }
 
@@ -59,14 +59,35 @@ spec fn new_chimes_fit(entries: [Entry], bells: [Pitch]) -> Bool {
   }
 }
 
+// None of the room's candidates could join the board, and its tally says how many there were.
+spec fn has_tried_all(
+  left: LeftOut,
+  board: Board,
+  plan: Plan,
+  seed: Int,
+  per_rhythm: Size,
+) -> Bool {
+  if candidates.generate(left.room.urgency, plan.bells, per_rhythm, seed) returns tried {
+    left.tally.tried == tried.tunes.size
+      and left.tally.is_complete == tried.is_complete
+      and every tune in tried.tunes { not is_acceptable(board.entries, tune, plan.minimum) }
+  }
+}
+
 // `per_rhythm` limits the search. It's how many melodies to try in each rhythm.
 pub fn compose(plan: Plan, seed: Int, per_rhythm: Size) -> Composition {
+  claim if fails clash { is_real_clash(plan.rooms, clash) }
   claim if succeeds { result.board.minimum == plan.minimum }
   claim if succeeds { accounts_for(result, plan.rooms) }
   claim if succeeds { new_chimes_fit(result.board.entries, plan.bells) }
 
   claim if succeeds {
     every left in result.left_out { left.room.in_use is none }
+  }
+
+  // A room is left out only if each of its candidates would break a rule.
+  claim if succeeds {
+    every left in result.left_out { has_tried_all(left, result.board, plan, seed, per_rhythm) }
   }
 
   pleasant = attempt(plan, :pleasant, seed, per_rhythm)
@@ -82,6 +103,7 @@ fn Composition.shortfall(self) -> List<Int> {
 
 // Within an attempt, a choice is never taken back.
 fn attempt(plan: Plan, aim: Aim, seed: Int, per_rhythm: Size) -> Composition {
+  claim if fails clash { is_real_clash(plan.rooms, clash) }
   claim if succeeds { result.board.minimum == plan.minimum }
   claim if succeeds { accounts_for(result, plan.rooms) }
   claim if succeeds { new_chimes_fit(result.board.entries, plan.bells) }
@@ -90,10 +112,16 @@ fn attempt(plan: Plan, aim: Aim, seed: Int, per_rhythm: Size) -> Composition {
     every left in result.left_out { left.room.in_use is none }
   }
 
+  claim if succeeds {
+    every left in result.left_out { has_tried_all(left, result.board, plan, seed, per_rhythm) }
+  }
+
   var board = Board(plan.rooms, plan.minimum), left_out = List<LeftOut>()
   for done, urgency in Urgency.all {
     invariant board.minimum == plan.minimum and new_chimes_fit(board.entries, plan.bells)
     invariant every left in left_out { left.room.in_use is none }
+    invariant every left in left_out { has_tried_all(left, board, plan, seed, per_rhythm) }
+
     invariant every any_room: Room {
       times_listed(any_room, board.entries, left_out)
         == if any_room.in_use is not none or Int(any_room.urgency) < done {
@@ -105,24 +133,27 @@ fn attempt(plan: Plan, aim: Aim, seed: Int, per_rhythm: Size) -> Composition {
 
     rooms = plan.rooms.filter(room => room.urgency == urgency and room.in_use is none)
     if rooms.is_empty() { continue }
-    var rng = random.stream(seed, Int(urgency))
-    var pool = Pool(candidates.generate(urgency, plan.bells, per_rhythm, edit rng))
+    generated = candidates.generate(urgency, plan.bells, per_rhythm, seed)
+    var pool = Pool(generated)
     spec (entries_before, left_before) = (board.entries, left_out)
     for at, room in rooms {
       invariant board.minimum == plan.minimum and new_chimes_fit(board.entries, plan.bells)
       invariant every left in left_out { left.room.in_use is none }
-      invariant every tune in pool.all {
-        candidates.uses_only(tune, plan.bells) and candidates.suits(tune, urgency)
-      }
+      invariant every left in left_out { has_tried_all(left, board, plan, seed, per_rhythm) }
+
+      invariant pool.all == generated.tunes and pool.drops_only_refused(board)
+      invariant pool.tally.tried == generated.tunes.size
+        and pool.tally.is_complete == generated.is_complete
 
       invariant every any_room: Room {
         times_listed(any_room, board.entries, left_out)
           == times_listed(any_room, entries_before, left_before) + rooms[..at].count_of(any_room)
       }
 
-      if not pool.place(room, aim, edit board) {
-        left_out.push(LeftOut { room, tally: pool.tally })
-      }
+      spec earlier = board.entries
+      is_placed = pool.place(room, aim, edit board)
+      proof refusals_stand(earlier, board.entries, plan.minimum)
+      if not is_placed { left_out.push(LeftOut { room, tally: pool.tally }) }
     }
   }
 
@@ -130,7 +161,9 @@ fn attempt(plan: Plan, aim: Aim, seed: Int, per_rhythm: Size) -> Composition {
 }
 
 fn Pool.new(generated: candidates.Candidates) -> Pool {
-  claim result.all == generated.tunes
+  claim result.all == generated.tunes and result.waiting.map(each => each.tune) == generated.tunes
+  claim result.tally.tried == generated.tunes.size
+    and result.tally.is_complete == generated.is_complete
 
   waiting = generated.tunes.map(tune => {
     moves = difference.moves(tune)
@@ -141,10 +174,24 @@ fn Pool.new(generated: candidates.Candidates) -> Pool {
   Pool { waiting, compared: 0, tally, all: proof_only(generated.tunes) }
 }
 
+spec fn Pool.is_waiting(self, tune: Chime) -> Bool {
+  any candidate in @waiting { candidate.tune == tune }
+}
+
+spec fn Pool.drops_only_refused(self, board: Board) -> Bool {
+  every tune in @all {
+    @is_waiting(tune) or not is_acceptable(board.entries, tune, board.minimum)
+  }
+}
+
 // Returns false if the board refused every candidate.
 fn Pool.place(edit self, room: Room, aim: Aim, edit board: Board) -> Bool {
   require room.in_use is none
+  proved require @drops_only_refused(board)
+  claim @drops_only_refused(board) and (result or @waiting.is_empty())
+  claim (old board.entries).is_prefix_of(board.entries)
   claim board.minimum == old board.minimum and @all == old @all
+  claim @tally.tried == old @tally.tried and @tally.is_complete == old @tally.is_complete
   claim every entry in board.entries {
     (old board.entries).has(entry) or (entry.room == room and @all.has(entry.chime))
   }
@@ -157,9 +204,12 @@ fn Pool.place(edit self, room: Room, aim: Aim, edit board: Board) -> Bool {
   @rank(aim, board)
   while @waiting.pop() is some(candidate) {
     invariant board.minimum == old board.minimum and board.entries == old board.entries
-    invariant @all == old @all
+    invariant @all == old @all and @drops_only_refused(board)
+    invariant @tally.tried == old @tally.tried and @tally.is_complete == old @tally.is_complete
 
-    objection = board.offer(room, candidate.tune) else return true
+    refusal = board.offer(room, candidate.tune)
+    proof refusals_stand(old board.entries, board.entries, board.minimum)
+    objection = refusal else return true
     @tally.count(objection)
   }
 
@@ -168,9 +218,13 @@ fn Pool.place(edit self, room: Room, aim: Aim, edit board: Board) -> Bool {
 
 // Sorts the candidates so that the best is last.
 fn Pool.rank(edit self, aim: Aim, board: Board) {
-  claim @all == old @all
+  claim @all == old @all and @tally == old @tally
+  claim every candidate in old @waiting { @is_waiting(candidate.tune) }
 
   for entry in board.entries[@compared..] {
+    invariant @waiting.size == old @waiting.size
+    invariant every i in 0..@waiting.size { @waiting[i].tune == (old @waiting)[i].tune }
+
     moves = difference.moves(entry.chime)
     for edit candidate in @waiting {
       candidate.nearest = min(candidate.nearest, difference.between_moves(candidate.moves, moves))
