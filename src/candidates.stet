@@ -78,32 +78,126 @@ pub fn generate(urgency: Urgency, bells: [Pitch], per_rhythm: Size, seed: Int) -
   require bells.size > 0
   claim every found in result.tunes { uses_only(found, bells) and suits(found, urgency) }
 
+  // There are at most six notes, so a search that has room for that many is complete.
+  claim if bells.size.power(6) <= per_rhythm { result.is_complete }
+  claim every wanted: Chime {
+    if result.is_complete and uses_only(wanted, bells) and suits(wanted, urgency) {
+      result.tunes.has(wanted)
+    }
+  }
+
   var rng = random.stream(seed, Int(urgency))
   var tunes = List<Chime>(), is_complete = true
-  for gaps in rhythms(urgency) {
+  all_rhythms = rhythms(urgency)
+  for done, gaps in all_rhythms {
     invariant every found in tunes { uses_only(found, bells) and suits(found, urgency) }
-
-    melodies = bells.size.pow(gaps.size + 1)
-    if melodies > per_rhythm { is_complete = false }
-    for melody in sample_below(melodies, per_rhythm, edit rng) {
-      invariant every found in tunes { uses_only(found, bells) and suits(found, urgency) }
-
-      tunes.push(tune(gaps, digits(melody, bells, gaps.size + 1)))
+    invariant if bells.size.power(6) <= per_rhythm { is_complete }
+    invariant every wanted: Chime {
+      if is_complete
+          and uses_only(wanted, bells)
+          and all_rhythms[..done].has(gaps_in(wanted.steps)) {
+        tunes.has(wanted)
+      }
     }
+
+    proof power_grows_with_exponent(bells.size, gaps.size + 1, 6)
+    more = in_rhythm(gaps, bells, per_rhythm, edit rng)
+    if not more.is_complete { is_complete = false }
+    tunes.append(more.tunes)
   }
 
   rng.shuffle(edit tunes)
   Candidates { tunes, is_complete }
 }
 
+// Each melody has a number, so a sample of the numbers gives a sample of the tunes.
+fn in_rhythm(gaps: [Int], bells: [Pitch], most: Size, edit rng: random.Rng) -> Candidates {
+  proved require bells.size > 0 and every gap in gaps { gap >= 1 }
+  claim every found in result.tunes { is_made_of(found, gaps, bells) }
+  claim result.is_complete == (bells.size.power(gaps.size + 1) <= most)
+  claim every wanted: Chime {
+    if result.is_complete and is_made_of(wanted, gaps, bells) { result.tunes.has(wanted) }
+  }
+
+  melodies = bells.size.pow(gaps.size + 1)
+  numbers = sample_below(melodies, most, edit rng)
+  var tunes = List<Chime>()
+  for done, number in numbers {
+    invariant every found in tunes { is_made_of(found, gaps, bells) }
+    invariant every wanted: Chime {
+      if is_made_of(wanted, gaps, bells) and numbers[..done].has(melody_number(wanted, bells)) {
+        tunes.has(wanted)
+      }
+    }
+
+    tunes.push(numbered_tune(gaps, bells, number))
+  }
+
+  prove every wanted: Chime {
+    if melodies <= most and is_made_of(wanted, gaps, bells) {
+      numbers.has(melody_number(wanted, bells))
+    }
+  } by {
+    melody_has_a_number(wanted, bells)
+  }
+
+  Candidates { tunes, is_complete: melodies <= most }
+}
+
+fn numbered_tune(gaps: [Int], bells: [Pitch], number: Int) -> Chime {
+  proved require every gap in gaps { gap >= 1 }
+  claim is_made_of(result, gaps, bells)
+  claim every wanted: Chime {
+    if is_made_of(wanted, gaps, bells) and melody_number(wanted, bells) == number {
+      wanted == result
+    }
+  } by {
+    melody_has_a_number(wanted, bells)
+    prove melody_in(wanted.steps) == melody_in(result.steps)
+    rhythm_and_melody_make_the_tune(wanted.steps, result.steps)
+  }
+
+  tune(gaps, digits(number, bells, gaps.size + 1))
+}
+
 fn rhythms(urgency: Urgency) -> List<List<Int>> {
   claim every gaps in result { is_rhythm_for(gaps, urgency) }
+  claim every wanted: List<Int> {
+    if is_rhythm_for(wanted, urgency) { result.has(wanted) }
+  }
 
   pace = pace_of(urgency)
   var found = List<List<Int>>()
   for count in pace.fewest_notes - 1..pace.most_notes {
+    invariant every gaps in found { is_rhythm_for(gaps, urgency) }
+    invariant every wanted: List<Int> {
+      if is_rhythm_for(wanted, urgency) and wanted.size < count { found.has(wanted) }
+    }
+
+    prove every wanted: List<Int> {
+      if is_rhythm_for(wanted, urgency) {
+        0 <= number_of(wanted, pace.gaps) < pace.gaps.size.power(wanted.size)
+          and is_written_as(wanted, number_of(wanted, pace.gaps), pace.gaps)
+      }
+    } by {
+      number_spells_the_word(wanted, pace.gaps)
+    }
+
     for number in 0..pace.gaps.size.pow(count) {
+      invariant every gaps in found { is_rhythm_for(gaps, urgency) }
+      invariant every wanted: List<Int> {
+        if is_rhythm_for(wanted, urgency)
+            and (wanted.size < count
+              or (wanted.size == count and number_of(wanted, pace.gaps) < number)) {
+          found.has(wanted)
+        }
+      }
+
       gaps = digits(number, pace.gaps, count)
+      prove every wanted: List<Int> {
+        if wanted.size == count and is_written_as(wanted, number, pace.gaps) { wanted == gaps }
+      }
+
       if pace.quickest * count <= 100 * gaps.sum() <= pace.slowest * count { found.push(gaps) }
     }
   }
@@ -117,23 +211,32 @@ fn digits<T: Copy>(number: Int, symbols: [T], count: Int) -> List<T> {
 }
 
 // Returns `count` different numbers below `limit`, or all of them, by Floyd's algorithm.
-fn sample_below(limit: Int, count: Size, edit rng: random.Rng) -> Set<Int> {
+fn sample_below(limit: Int, count: Size, edit rng: random.Rng) -> List<Int> {
+  claim if limit <= count {
+    every number in 0..limit { result.has(number) }
+  }
+
   var chosen = Set<Int>()
   for top in max(limit - count, 0)..limit {
+    invariant if limit <= count {
+      every number in 0..top { chosen.has(number) }
+    }
+
     if not chosen.add(rng.below(top + 1)) { chosen.add(top) }
   }
 
-  chosen
+  chosen.keys()
 }
 
 fn tune(gaps: [Int], melody: [Pitch]) -> Chime {
   proved require every gap in gaps { gap >= 1 }
   claim gaps_in(result.steps) == gaps and uses_only(result, melody)
+  claim melody_in(result.steps) == melody[..gaps.size + 1]
 
   var steps: List<Pitch?> = [melody[0]]
   for index, gap in gaps {
     invariant steps.size > 0 and steps[steps.size - 1] is not none
-    invariant gaps_in(steps) == gaps[..index]
+    invariant gaps_in(steps) == gaps[..index] and melody_in(steps) == melody[..index + 1]
     invariant every step in steps {
       if step is some(bell) { melody.has(bell) }
     }

@@ -90,6 +90,19 @@ pub fn compose(plan: Plan, seed: Int, per_rhythm: Size) -> Composition {
     every left in result.left_out { has_tried_all(left, result.board, plan, seed, per_rhythm) }
   }
 
+  // If the report says that all the tunes were tried, then no other would have done.
+  claim if succeeds {
+    every left in result.left_out {
+      every tune: Chime {
+        if left.tally.is_complete
+            and candidates.uses_only(tune, plan.bells)
+            and candidates.suits(tune, left.room.urgency) {
+          not is_acceptable(result.board.entries, tune, plan.minimum)
+        }
+      }
+    }
+  }
+
   pleasant = attempt(plan, :pleasant, seed, per_rhythm)
   if pleasant.left_out.is_empty() { return pleasant }
   roomy = attempt(plan, :roomy, seed, per_rhythm)
