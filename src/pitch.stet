@@ -16,8 +16,33 @@ table semitones_above_c(letter: u8) -> Int? {
   else => none
 }
 
+// The pitch that a word names. This defines it for the claims, apart from the code that reads it.
+pub spec fn named_by(word: [u8]) -> Int? {
+  opaque
+  if not (word.size == 2 or word.size == 3) { return none }
+  letter = if 'a' <= word[0] <= 'g' { word[0] - 'a' } else { word[0] - 'A' }
+  octave = word[word.size - 1] - '0'
+  if not (0 <= letter < 7 and 0 <= octave <= 9) { return none }
+  if word.size == 3 and word[1] != '#' and word[1] != 'b' { return none }
+
+  // From C, each white key is two semitones above the last, except that F is one above E.
+  white_keys = (letter + 5) % 7
+  natural = 12 * octave + 2 * white_keys - Int(white_keys >= 3)
+  semitones = if word.size == 2 {
+    natural
+  } else if word[1] == '#' {
+    natural + 1
+  } else {
+    natural - 1
+  }
+
+  if 0 <= semitones < 120 { semitones } else { none }
+}
+
 // Reads a letter, an optional # or b, and an octave. Middle C is C4.
 pub fn parse(word: Str) -> Pitch? {
+  claim result == named_by(word)
+
   (letter, shift, digit) = match word.bytes {
     [letter, digit] => (letter, 0, digit)
     [letter, '#', digit] => (letter, 1, digit)
@@ -30,7 +55,11 @@ pub fn parse(word: Str) -> Pitch? {
   Pitch.of(12 * Int(octave) + natural + shift)
 }
 
-pub fn name(pitch: Pitch) -> Text { "{names[pitch % 12]}{pitch / 12}" }
+pub fn name(pitch: Pitch) -> Text {
+  claim named_by(result) == pitch
+
+  "{names[pitch % 12]}{pitch / 12}"
+}
 
 expect parse("C4") == 48 and parse("a4") == 57 and parse("bb4") == 58
 expect parse("C#5") == parse("Db5") and parse("B#4") == parse("C5")
