@@ -1,5 +1,7 @@
 // The innkeeper's plan: her bells, her rooms and the chimes that they already have. README.md
 // describes the file.
+part plan_meaning
+
 import unicode
 import ./chime { Chime }
 import ./pitch { Pitch }
@@ -35,9 +37,29 @@ type Draft {
 }
 
 pub fn parse(text: Str) -> Plan {
+  spec written = text.trim_prefix("\u{feff}").lines()
+  claim if succeeds { has_rooms(written, result.rooms) }
+  claim if succeeds { has_bells(written, result.bells) }
+  claim if succeeds { has_minimum(written, result.minimum) }
+
   var draft = Draft {}
-  for index, padded in text.trim_prefix("\u{feff}").lines() {
+  lines = text.trim_prefix("\u{feff}").lines()
+  for index, padded in lines {
+    invariant has_rooms(lines[..index], draft.rooms)
+    invariant if draft.bells is some(bells) {
+      has_bells(lines[..index], bells)
+    } else {
+      lacks(lines[..index], "bells")
+    }
+
+    invariant if draft.minimum is some(minimum) {
+      has_minimum(lines[..index], minimum) and not lacks(lines[..index], "minimum difference")
+    } else {
+      lacks(lines[..index], "minimum difference")
+    }
+
     line = unicode.trim(padded)
+    prove lines[..index + 1] == lines[..index] + [padded]
     if line.is_empty() or line.starts_with("#") { continue }
     draft.read_line(line) catch e { fail Mistake { line: index + 1, message: e.message } }
   }
@@ -53,6 +75,28 @@ pub fn parse(text: Str) -> Plan {
 }
 
 fn Draft.read_line(edit self, line: Str) {
+  proved require not line.starts_with("#")
+  claim if succeeds and is_room_line(line) {
+    @rooms.last() is some(room) and @rooms == old @rooms + [room] and describes(line, room)
+  }
+
+  claim if succeeds and not is_room_line(line) { @rooms == old @rooms }
+  claim if succeeds {
+    if setting_in(line, "bells") is some(value) {
+      old @bells is none and @bells is some(bells) and lists_bells(value, bells)
+    } else {
+      @bells == old @bells
+    }
+  }
+
+  claim if succeeds {
+    if setting_in(line, "minimum difference") is some(value) {
+      old @minimum is none and @minimum is some(minimum) and parsed_int(value) == minimum
+    } else {
+      @minimum == old @minimum
+    }
+  }
+
   // The last colon is the one that counts, so that a room's name may have one.
   (before, some(after)) = line.cut_last(':') else fail unknown_line()
   (key, value) = (unicode.trim(before), unicode.trim(after))
@@ -79,8 +123,15 @@ fn not_a_pitch(word: Str) -> BadLine {
 
 // Returns each pitch once, from low to high.
 fn parse_bells(value: Str) -> List<Pitch> {
+  claim if succeeds { lists_bells(value, result) }
+
   var bells = List<Pitch>()
-  for word in value.words() {
+  words = value.words().list()
+  for done, word in words {
+    invariant every bell: Pitch {
+      bells.has(bell) == any earlier in words[..done] { pitch.named_by(earlier) == bell }
+    }
+
     bells.push_unique(pitch.parse(word) else fail not_a_pitch(word))
   }
 
@@ -100,6 +151,15 @@ fn parse_step(value: Str) -> StepMs {
 }
 
 fn Draft.add_room(edit self, name: Str, value: Str) {
+  claim if succeeds {
+    @rooms.size == old @rooms.size + 1
+      and (old @rooms).is_prefix_of(@rooms)
+      and @rooms.last() is some(room)
+      and room.name == name
+      and room.number == @rooms.size
+      and states_call(value, room)
+  }
+
   if name.chars.any(c => c.is_unsafe_to_print()) {
     fail BadLine { message: "a room's name can't have a control character" }
   }
