@@ -1,5 +1,7 @@
 // Chooses a chime for each room that needs one. The most urgent rooms choose first, and each takes
 // the best candidate that the board accepts.
+part proofs/compose
+
 import ./board { Board, Entry, Objection, is_acceptable, is_real_clash, refusals_stand }
 import ./candidates
 import ./chime { Chime }
@@ -50,6 +52,14 @@ spec fn accounts_for(composition: Composition, rooms: [Room]) -> Bool {
   }
 }
 
+// Each entry is for the room that has its number in the plan, and no two are for the same room.
+pub spec fn Composition.is_for(self, plan: Plan) -> Bool {
+  every i, entry in @board.entries {
+    plan.rooms.get(entry.room.number - 1) == entry.room
+      and every j in 0..i { @board.entries[j].room.number != entry.room.number }
+  }
+}
+
 // Each new chime uses only these bells, and suits its room's urgency.
 spec fn new_chimes_fit(entries: [Entry], bells: [Pitch]) -> Bool {
   every entry in entries {
@@ -84,6 +94,8 @@ pub fn compose(plan: Plan, seed: Int, per_rhythm: Size) -> Composition {
   claim if succeeds {
     every left in result.left_out { left.room.in_use is none }
   }
+
+  claim if succeeds { result.is_for(plan) } by { rooms_are_listed_once(result, plan) }
 
   // A room is left out only if each of its candidates would break a rule.
   claim if succeeds {

@@ -1,6 +1,7 @@
 // The files that a run saves. A sound is only described here, and is made as it's saved, so that a
 // large inn's sounds are never all in memory at once.
 import unicode
+import ./board { Entry }
 import ./chart
 import ./compose { Composition }
 import ./plan { Plan, Room }
@@ -20,6 +21,9 @@ const longest_slug = 80
 
 // The report is last, so a folder that has it is complete.
 pub fn files(inn: Plan, composition: Composition, seed: Int) -> List<File> {
+  proved require composition.is_for(inn)
+  claim result.has(File { name: "plan.txt", content: :text(next_plan(inn, composition).written()) })
+
   var all = List<File>()
   for entry in composition.board.in_room_order() {
     calls: List<Call> = [Call { chime: entry.chime, start: 0 }]
@@ -45,10 +49,35 @@ pub fn files(inn: Plan, composition: Composition, seed: Int) -> List<File> {
   all
 }
 
+// Each room that has an entry has that entry's chime, and nothing else has changed.
+spec fn is_filled_in(next: Plan, inn: Plan, entries: [Entry]) -> Bool {
+  next.bells == inn.bells
+    and next.minimum == inn.minimum
+    and next.step_ms == inn.step_ms
+    and next.rooms.size == inn.rooms.size
+    and every index, room in inn.rooms {
+      (next.rooms[index] == room or any entry in entries { entry.room == room })
+        and every entry in entries {
+          if entry.room == room { next.rooms[index] == Room { ..room, in_use: entry.chime } }
+        }
+    }
+}
+
 // The plan with the new chimes marked as in use, so that rooms can be added later.
 fn next_plan(inn: Plan, composition: Composition) -> Plan {
+  proved require composition.is_for(inn)
+  claim is_filled_in(result, inn, composition.board.entries)
+
+  // The saved plan never loses or changes a chime that was in use.
+  claim every index, room in inn.rooms { room.in_use is none or result.rooms[index] == room }
+
   var next = inn
-  for entry in composition.board.entries { next.rooms[entry.room.number - 1].in_use = entry.chime }
+  for done, entry in composition.board.entries {
+    invariant is_filled_in(next, inn, composition.board.entries[..done])
+
+    next.put_in_use(entry.room.number, entry.chime)
+  }
+
   next
 }
 

@@ -20,7 +20,17 @@ pub type StepMs = Int where 20 <= it <= 2000
 pub const default_minimum = 4
 pub const default_step_ms = 180
 
-pub data Plan { bells: List<Pitch>, minimum: Minimum, step_ms: StepMs, rooms: List<Room> }
+pub type Plan {
+  pub readonly bells: List<Pitch>,
+  pub readonly minimum: Minimum,
+  pub readonly step_ms: StepMs,
+  pub readonly rooms: List<Room>,
+}
+  claim is_numbered(@rooms)
+
+pub spec fn is_numbered(rooms: [Room]) -> Bool {
+  every index, room in rooms { room.number == index + 1 }
+}
 
 // `line` is none if the mistake is something that the whole plan lacks.
 pub data Mistake { line: Int?, message: Text }
@@ -35,6 +45,7 @@ type Draft {
   rooms: List<Room> = [],
   name_keys: Set<Text> = Set(),
 }
+  claim is_numbered(@rooms)
 
 pub fn parse(text: Str) -> Plan {
   spec written = text.trim_prefix("\u{feff}").lines()
@@ -187,15 +198,29 @@ fn parse_chime(notation: Str) -> Chime {
   }
 }
 
+pub fn Plan.put_in_use(edit self, number: Int, in_use: Chime) { @rooms[number - 1].in_use = in_use }
+
 // Writes the plan in the form that `parse` reads.
 pub fn Plan.written(self) -> Text {
+  claim every room in @rooms { result.contains(room.line()) }
+
   var text = "bells: {@bells.map(bell => pitch.name(bell)).join(" ")}\n"
   text += "minimum difference: {@minimum}\nstep: {@step_ms} ms\n\n"
-  for room in @rooms {
-    text += "room {room.name}: {room.urgency.name}"
-    if room.in_use is some(in_use) { text += ", {in_use.notation()}" }
-    text += "\n"
+  for room in @rooms { text += room.line() }
+  text
+}
+
+fn Room.line(self) -> Text {
+  spec start = "room {@name}: {@urgency.name}"
+  claim if @in_use is some(in_use) {
+    result.starts_with("{start}, ")
+      and result.ends_with("\n")
+      and in_use.is_written_as(result.bytes[start.size + 2..result.size - 1])
+  } else {
+    result == "{start}\n"
   }
 
-  text
+  var line = "room {@name}: {@urgency.name}"
+  if @in_use is some(in_use) { line += ", {in_use.notation()}" }
+  line + "\n"
 }
