@@ -234,11 +234,17 @@ fn helps_imitate(entries: [Entry], candidate: Chime) -> Bool {
 }
 
 // The entries in the order of the plan.
-pub fn Board.in_room_order(self) -> List<Entry> { @entries.sorted_by(entry => entry.room.number) }
+pub fn Board.in_room_order(self) -> List<Entry> {
+  claim is_permutation(result, @entries)
+
+  @entries.sorted_by(entry => entry.room.number)
+}
 
 // Of these entries, the one whose chime is most like this one's, leaving this one aside. A tie
 // goes to the room that's first in the plan.
 pub fn Entry.closest_among(self, entries: [Entry]) -> Entry? {
+  claim if result is some(other) { entries.has(other) and other.room.number != @room.number }
+
   others = entries.filter(other => other.room.number != @room.number)
   others.min_by(other => (difference.between(@chime, other.chime), other.room.number))
 }

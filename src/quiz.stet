@@ -12,11 +12,35 @@ pub data Question { number: Int, rooms: List<Room>, calls: List<Call> }
 // The name gives nothing away.
 pub fn Question.wav_name(self) -> Text { "question-{@number.zero_pad(2)}.wav" }
 
+// Each call is the chime that its room has on the board, and no room answers twice.
+spec fn Question.plays_its_rooms(self, entries: [Entry]) -> Bool {
+  has_one_or_two = @rooms.size == 1 or (@rooms.size == 2 and @rooms[0] != @rooms[1])
+  has_one_or_two
+    and @calls.size == @rooms.size
+    and every index, room in @rooms { entries.has(Entry { room, chime: @calls[index].chime }) }
+}
+
+spec fn are_right(all: [Question], entries: [Entry]) -> Bool {
+  every index, question in all {
+    question.number == index + 1 and question.plays_its_rooms(entries)
+  }
+}
+
+spec fn asks_alone(all: [Question], entries: [Entry]) -> Bool {
+  every entry in entries {
+    any question in all { question.rooms == [entry.room] }
+  }
+}
+
 pub fn questions(board: Board, seed: Int) -> List<Question> {
+  claim are_right(result, board.entries) and asks_alone(result, board.entries)
+
   var rng = random.new(seed), all = List<Question>()
   var entries = board.in_room_order()
   rng.shuffle(edit entries)
-  for entry in entries {
+  for done, entry in entries {
+    invariant are_right(all, board.entries) and asks_alone(all, entries[..done])
+
     calls: List<Call> = [Call { chime: entry.chime, start: 0 }]
     all.push(Question { number: all.size + 1, rooms: [entry.room], calls })
   }
@@ -24,6 +48,9 @@ pub fn questions(board: Board, seed: Int) -> List<Question> {
   // Rooms are paired off, or else one plain chime would be in most of the answers.
   rng.shuffle(edit entries)
   while entries.pop() is some(entry) {
+    invariant are_right(all, board.entries) and asks_alone(all, board.entries)
+    invariant every waiting in entries { board.entries.has(waiting) }
+
     other = entry.closest_among(if entries.is_empty() { board.entries } else { entries }) else break
     entries.retain(waiting => waiting.room.number != other.room.number)
     all.push(together(all.size + 1, entry, other, edit rng))
@@ -39,9 +66,26 @@ fn together(number: Int, first: Entry, second: Entry, edit rng: random.Rng) -> Q
   Question { number, rooms: [first.room, second.room], calls }
 }
 
+const key_heading = "Answer key. Where two rooms ring together, either order is right.\n\n"
+
+spec fn Question.answer(self) -> [u8] {
+  names: [u8] = match @rooms {
+    [alone] => alone.name
+    [first, second] => first.name + " + " + second.name
+    else => ""
+  }
+
+  signed_decimal(@number) + ". " + names + "\n"
+}
+
 pub fn answer_key(all: [Question]) -> Text {
-  var key = "Answer key. Where two rooms ring together, either order is right.\n\n"
-  for question in all {
+  proved require every question in all { 1 <= question.rooms.size <= 2 }
+  claim result == key_heading + all.flat_map(question => question.answer())
+
+  var key: Text = key_heading
+  for done, question in all {
+    invariant key == key_heading + all[..done].flat_map(earlier => earlier.answer())
+
     key += "{question.number}. {question.rooms.map(room => room.name).join(" + ")}\n"
   }
 
