@@ -1,11 +1,13 @@
 // The files that a run saves. A sound is only described here, and is made as it's saved, so that a
 // large inn's sounds are never all in memory at once.
+part proofs/outputs
+
 import unicode
 import ./board { Entry }
 import ./chart
 import ./compose { Composition }
 import ./plan { Plan, Room }
-import ./quiz
+import ./quiz { Question }
 import ./report
 import ./sound { Call }
 
@@ -19,34 +21,99 @@ pub const folders: List<Text> = ["rooms", "quiz"]
 // File systems allow 255 bytes, and the room's number keeps a shortened name unique.
 const longest_slug = 80
 
-// The report is last, so a folder that has it is complete.
+spec fn names_differ(all: [File]) -> Bool {
+  every j in 0..all.size {
+    every i in 0..j { all[i].name != all[j].name }
+  }
+}
+
+spec fn is_room_file(file: File, entry: Entry) -> Bool {
+  is_named_for(file.name, entry.room.number)
+    and file.content is :sound(calls)
+    and calls.size == 1
+    and calls[0] == Call { chime: entry.chime, start: 0 }
+}
+
+// The name is in rooms/, and its first word is this number.
+spec fn is_named_for(name: [u8], number: Int) -> Bool {
+  start = "rooms/" + zero_padded(number, 2)
+  name.starts_with(start) and name.size > start.size and name[start.size] is '-' | '.'
+}
+
+spec fn is_question_file(file: File, question: Question) -> Bool {
+  file.name == "quiz/question-" + zero_padded(question.number, 2) + ".wav"
+    and file.content is :sound(calls)
+    and calls == question.calls
+}
+
 pub fn files(inn: Plan, composition: Composition, seed: Int) -> List<File> {
   proved require composition.is_for(inn)
   claim result.has(File { name: "plan.txt", content: :text(next_plan(inn, composition).written()) })
 
-  var all = List<File>()
-  for entry in composition.board.in_room_order() {
-    calls: List<Call> = [Call { chime: entry.chime, start: 0 }]
-    all.push(File { name: "rooms/{wav_name(entry.room)}", content: :sound(calls) })
+  // Each room has a WAV of its own chime.
+  claim every entry in composition.board.entries {
+    any file in result { is_room_file(file, entry) }
   }
+
+  // The key and the quiz's sounds are made from the same questions.
+  spec asked = quiz.questions(composition.board, seed)
+  claim result.has(File { name: "answer-key.txt", content: :text(quiz.answer_key(asked)) })
+  claim every question in asked {
+    any file in result { is_question_file(file, question) }
+  }
+
+  // No file is saved over another.
+  claim names_differ(result)
+
+  // The report is last, so a folder that has it is complete.
+  claim result.last()
+    == File { name: "report.txt", content: :text(report.text(composition, inn.step_ms)) }
 
   // The key is outside the quiz's folder, so that the folder can be handed to the staff.
   questions = quiz.questions(composition.board, seed)
-  for question in questions {
-    all.push(File { name: "quiz/{question.wav_name()}", content: :sound(question.calls) })
+  entries = composition.board.in_room_order()
+  proof permutation_all_pairs(
+    composition.board.entries,
+    entries,
+    (a, b) => a.room.number != b.room.number,
+  )
+  texts: List<File> = [
+    File { name: "quiz/index.html", content: :text(quiz.page(composition.board, questions)) },
+    File { name: "answer-key.txt", content: :text(quiz.answer_key(questions)) },
+    File { name: "chart.svg", content: :text(chart.svg(entries)) },
+    File { name: "plan.txt", content: :text(next_plan(inn, composition).written()) },
+    File { name: "report.txt", content: :text(report.text(composition, inn.step_ms)) },
+  ]
+  room_sounds(entries) + quiz_sounds(questions) + texts
+}
+
+fn room_sounds(entries: [Entry]) -> List<File> {
+  proved require every j in 0..entries.size {
+    entries[j].room.number >= 1
+      and every i in 0..j { entries[i].room.number != entries[j].room.number }
   }
 
-  all.push(File {
-    name: "quiz/index.html",
-    content: :text(quiz.page(composition.board, questions)),
-  })
+  claim result.size == entries.size and every i, file in result { is_room_file(file, entries[i]) }
+  claim every file in result { file.name.starts_with("ro") }
+  claim names_differ(result) by { a_name_has_one_number() }
 
-  all.push(File { name: "answer-key.txt", content: :text(quiz.answer_key(questions)) })
-  picture = chart.svg(composition.board.in_room_order())
-  all.push(File { name: "chart.svg", content: :text(picture) })
-  all.push(File { name: "plan.txt", content: :text(next_plan(inn, composition).written()) })
-  all.push(File { name: "report.txt", content: :text(report.text(composition, inn.step_ms)) })
-  all
+  entries.map(entry => {
+    calls: List<Call> = [Call { chime: entry.chime, start: 0 }]
+    File { name: "rooms/{wav_name(entry.room)}", content: :sound(calls) }
+  })
+}
+
+fn quiz_sounds(questions: [Question]) -> List<File> {
+  proved require every index, question in questions { question.number == index + 1 }
+  claim result.size == questions.size
+    and every i, file in result { is_question_file(file, questions[i]) }
+  claim every file in result { file.name.starts_with("quiz/q") }
+  claim names_differ(result)
+
+  questions.map(question => File {
+    name: "quiz/{question.wav_name()}",
+    content: :sound(question.calls),
+  })
 }
 
 // Each room that has an entry has that entry's chime, and nothing else has changed.
@@ -82,13 +149,22 @@ fn next_plan(inn: Plan, composition: Composition) -> Plan {
 }
 
 fn wav_name(room: Room) -> Text {
+  claim is_named_for("rooms/" + result, room.number)
+
   var letters = ""
   for c in unicode.lower(room.name).chars {
     letters.push_char(if unicode.is_letter(c) or c.is_digit() { c } else { ' ' })
   }
 
   var name = room.number.zero_pad(2)
-  for word in letters.first_bytes(longest_slug).words() { name += "-{word}" }
+  spec number = name
+  for word in letters.first_bytes(longest_slug).words() {
+    invariant name == number
+      or (name.starts_with(number) and name.size > number.size and name[number.size] == '-')
+
+    name += "-{word}"
+  }
+
   "{name}.wav"
 }
 
