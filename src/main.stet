@@ -32,9 +32,28 @@ fn read_plan(file: cli.File) -> plan.Plan {
   }
 }
 
+spec fn is_saved_as(file: outputs.File, folder: Path, target: Path) -> Bool {
+  folder.inside(file.name) == target
+}
+
 // Only an empty folder will do. Otherwise a sound from an earlier run could be left among the new
 // ones and be installed by mistake, or the plan itself could be overwritten.
 fn save(folder: cli.File, files: [outputs.File], step_ms: Int) {
+  // Nothing is saved but a file's own content, under its own name.
+  claim before io.save(target, bytes, _) {
+    any file in files {
+      is_saved_as(file, folder.path(), target)
+        and file.content.bytes(step_ms) returns made
+        and made == bytes
+    }
+  }
+
+  claim if succeeds {
+    every file in files {
+      any io.save(target, _, _) returned _ { is_saved_as(file, folder.path(), target) }
+    }
+  }
+
   path = folder.path()
   io.make_folders(path)
   _lock = io.lock("{path}/")
@@ -43,7 +62,11 @@ fn save(folder: cli.File, files: [outputs.File], step_ms: Int) {
   }
 
   for name in outputs.folders { io.make_folders("{path}/{name}") }
-  for file in files {
+  for done, file in files {
+    invariant every saved in files[..done] {
+      any io.save(target, _, _) returned _ { is_saved_as(saved, path, target) }
+    }
+
     target = path.inside(file.name) else panic("an output's name stays inside the folder")
     io.save(target, file.content.bytes(step_ms))
   }
@@ -51,6 +74,29 @@ fn save(folder: cli.File, files: [outputs.File], step_ms: Int) {
 
 // Returns true if every room has a chime.
 fn run(options: Options) -> Bool {
+  claim never uses files except [read_plan, save]
+
+  // What's saved is the set that was composed for the plan that was read, at that plan's step.
+  claim before compose.compose(given, _, _) { last read_plan returned inn and given == inn }
+  claim before outputs.files(given, set, _) {
+    last read_plan returned inn
+      and given == inn
+      and last compose.compose returned composed
+      and identical(set, composed)
+  }
+
+  claim before save(_, files, step_ms) {
+    last read_plan returned inn
+      and step_ms == inn.step_ms
+      and last outputs.files returned made
+      and files == made
+  }
+
+  claim if succeeds and options.out is not none { save returned _ }
+  claim if succeeds {
+    last compose.compose returned composed and result == composed.left_out.is_empty()
+  }
+
   inn = read_plan(options.plan)
   composition = compose.compose(inn, options.seed, melodies_per_rhythm) catch clash {
     fail Failure.bad_input(clash_text(clash))
