@@ -37,3 +37,13 @@ pub fn transcribe(wav: [u8], step_ms: Int) -> Text {
 
   words.join(" ").trim_chars(ascii_set("- "))
 }
+
+// The frequency of a lone bell, from its zero crossings once the clang has died away.
+pub fn hertz_of(samples: [Int]) -> F64 {
+  var rises = List<Int>()
+  for at in 22_050..48_000 {
+    if samples[at - 1] < 0 <= samples[at] { rises.push(at) }
+  }
+
+  44_100.0 * F64(rises.size - 1) / F64(rises[rises.size - 1] - rises[0])
+}

@@ -169,6 +169,11 @@ fn wav_name(room: Room) -> Text {
 }
 
 pub fn Content.bytes(self, step_ms: Int) -> List<u8> {
+  claim if succeeds and self is :text(text) { result == text }
+  claim if succeeds and self is :sound(calls) {
+    sound.wav(calls, step_ms) returns wav and result == wav
+  }
+
   match self {
     :text(text) => copy text.bytes
     :sound(calls) => sound.wav(calls, step_ms)

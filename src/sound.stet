@@ -37,14 +37,51 @@ pub fn wav(calls: [Call], step_ms: Int) -> List<u8> {
   length = first_sample(last_step, step_ms) + ring_samples
   if u32.of(header_bytes + 2 * length) is none { fail TooLong {} }
   var mix = List.filled(length, 0.0)
-  for call in calls {
-    for note in call.chime.notes() {
-      start = first_sample(call.start + note.step, step_ms)
-      strike(edit mix[start..start + ring_samples], note.pitch)
-    }
+  for (start, bell) in schedule(calls, step_ms) {
+    strike(edit mix[start..start + ring_samples], bell)
   }
 
   encode(mix)
+}
+
+spec fn is_struck(call: Call, step: Int, step_ms: Int, start: Int, bell: Pitch) -> Bool {
+  call.chime.steps.get(step) is some(struck)
+    and struck == bell
+    and start == (call.start + step) * step_ms * 441 / 10
+}
+
+spec fn has_every_note(strikes: [(Int, Pitch)], calls: [Call], step_ms: Int) -> Bool {
+  every call in calls {
+    every step, struck in call.chime.steps {
+      struck is none or any (start, bell) in strikes { is_struck(call, step, step_ms, start, bell) }
+    }
+  }
+}
+
+spec fn has_no_other(strikes: [(Int, Pitch)], calls: [Call], step_ms: Int) -> Bool {
+  every (start, bell) in strikes {
+    any call in calls {
+      any step in 0..call.chime.steps.size { is_struck(call, step, step_ms, start, bell) }
+    }
+  }
+}
+
+// The sample at which each bell is struck.
+fn schedule(calls: [Call], step_ms: Int) -> List<(Int, Pitch)> {
+  // Every note of every call is struck on time, and nothing else is.
+  claim has_every_note(result, calls, step_ms) and has_no_other(result, calls, step_ms)
+
+  var strikes = List<(Int, Pitch)>()
+  for done, call in calls {
+    invariant has_every_note(strikes, calls[..done], step_ms)
+      and has_no_other(strikes, calls, step_ms)
+
+    strikes.append(
+      call.chime.notes().map(note => (first_sample(call.start + note.step, step_ms), note.pitch))
+    )
+  }
+
+  strikes
 }
 
 fn first_sample(step: Int, step_ms: Int) -> Int { step * step_ms * sample_rate / 1000 }

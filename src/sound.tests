@@ -1,4 +1,4 @@
-import ./listening { samples_of, transcribe }
+import ./listening { hertz_of, samples_of, transcribe }
 
 fn alone(notation: Str, step_ms: Int = 180) -> List<u8> {
   wav([Call { chime: chime.parse(notation), start: 0 }], step_ms)
@@ -37,4 +37,14 @@ test "even the extreme bells are loud, don't clip, and begin and end in silence"
 
 test "a sound that won't fit in a WAV file is refused" {
   expect alone("C5" + " -".repeat(25_000) + " C5", 2000) fails TooLong {}
+}
+
+// The chimes above have only four bells, all in one octave.
+test "every bell sounds at its own pitch" {
+  bell = each(0..120)
+  levels = samples_of(wav([Call { chime: Chime { steps: [Pitch(bell)] }, start: 0 }], 180))
+
+  // From the bottom of the range, C0, each semitone multiplies the frequency by this much.
+  expected = 16.3516 * 1.059463.powi(bell)
+  expect (hertz_of(levels) / expected - 1.0).abs() < 0.003
 }
