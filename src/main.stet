@@ -92,6 +92,12 @@ fn run(options: Options) -> Bool {
       and files == made
   }
 
+  claim if succeeds {
+    last read_plan returned inn
+      and last compose.compose returned composed
+      and io.printed() == report.text(composed, inn.step_ms)
+  }
+
   claim if succeeds and options.out is not none { save returned _ }
   claim if succeeds {
     last compose.compose returned composed and result == composed.left_out.is_empty()

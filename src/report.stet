@@ -1,12 +1,23 @@
 // What the innkeeper is told: each room's chime, how near it comes to another, any doubts about the
 // chimes in use, and the rooms that are left without one.
+part proofs/report
+
 import unicode
 import ./board { Board, Entry }
 import ./compose { Composition, LeftOut, Tally }
 import ./difference
 import ./overlap
 
+// Each of these rooms has a line of its own.
+spec fn names_each(lines: [u8], left_out: [LeftOut]) -> Bool {
+  every left in left_out {
+    lines.contains("  " + left.room.name + " (" + left.room.urgency.name + ")\n")
+  }
+}
+
 pub fn text(composition: Composition, step_ms: Int) -> Text {
+  claim names_each(result, composition.left_out)
+
   sections = [
     chime_table(composition.board),
     warnings(composition.board, step_ms),
@@ -82,14 +93,33 @@ fn first_imitation(target: Entry, others: [Entry], step_ms: Int) -> Text? {
 }
 
 fn left_out_list(left_out: [LeftOut]) -> Text {
+  claim names_each(result, left_out) and result.is_empty() == left_out.is_empty()
+
   if left_out.is_empty() { return "" }
   var lines = "Left without a chime:\n"
-  for same_urgency in left_out.chunks_by(left => left.room.urgency) {
-    for left in same_urgency { lines += "  {left.room.name} ({left.room.urgency.name})\n" }
-    lines += "    {tally_text(same_urgency[0].tally)}\n"
+  groups = left_out.chunks_by(left => left.room.urgency)
+  for done, same_urgency in groups {
+    invariant every group in groups[..done] { names_each(lines, group) }
+
+    lines += group_text(same_urgency)
   }
 
+  proof each_is_in_a_group(left_out)
   lines + "More bells, a lower minimum difference or another --seed may help.\n"
+}
+
+// Rooms of one urgency share their candidates, and so their tally.
+fn group_text(same_urgency: [LeftOut]) -> Text {
+  claim names_each(result, same_urgency)
+
+  var lines = ""
+  for done, left in same_urgency {
+    invariant names_each(lines, same_urgency[..done])
+
+    lines += "  {left.room.name} ({left.room.urgency.name})\n"
+  }
+
+  lines + "    {tally_text(same_urgency[0].tally)}\n"
 }
 
 fn tally_text(tally: Tally) -> Text {

@@ -1,5 +1,6 @@
 import ./mixing
 import ./samples { FewTunes }
+import ./plan
 
 // Each warning of an imitation that would be right for this room, at a step of 100 ms.
 fn right_warnings(target: Entry, others: [Entry]) -> List<Text> {
@@ -31,4 +32,16 @@ test "each chime that can be imitated gets one warning, which is right" (tunes: 
     expect given.size == Int(not right.is_empty())
     for line in given { expect right.has(line) }
   }
+}
+
+test "a search that was only a sample says so, even if no room has a chime" {
+  room = plan.Room { number: 1, name: "Attic", urgency: :calm, in_use: none }
+  tally = Tally { tried: 6000, is_complete: false, beginning: 1000, too_close: 2000, overlap: 3000 }
+  expect text(Composition { board: Board([], 1), left_out: [LeftOut { room, tally }] }, 180) == """
+    Left without a chime:
+      Attic (calm)
+        Tried a sample of 6,000 tunes at that pace: 2,000 too like another chime, 3,000 unsafe in an overlap, 1,000 sharing a beginning.
+    More bells, a lower minimum difference or another --seed may help.
+
+    """
 }
