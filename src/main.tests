@@ -222,6 +222,53 @@ test "the answer key says what each question plays" with scenarios {
   })
 }
 
+// What's heard if `second` joins in after `delay` steps, written as `transcribe` writes it.
+fn mixed(first: Str, second: Str, delay: Int) -> Text {
+  (a, b) = (first.words().list(), second.words().list())
+  steps = List.filled_by(max(a.size, delay + b.size), step => {
+    struck =
+      ["C5", "E5", "G5", "A5"].filter(bell => a.get(step) == bell or b.get(step - delay) == bell)
+    if struck.is_empty() { "-" } else { struck.join("+") }
+  })
+
+  steps.join(" ")
+}
+
+// The plan's order isn't the order of composing, so a mix-up between the two would be heard.
+test "the saved plan, the WAVs and the key agree on each room's chime" with scenarios {
+  text = """
+    bells: G5 A5
+    room calm: calm
+    room kept: normal, E5 - - C5
+    room urgent: urgent
+    """
+  with_plan(text, () => {
+    expect run_command("inn -o set").exit_code == 0
+    saved = read_file("set/plan.txt") else panic("the plan wasn't saved")
+    var chimes = Map<Text, Text>()
+    for index, name in ["calm", "kept", "urgent"] {
+      line = saved.lines().first_where(each_line => each_line.starts_with("room {name}:"))
+      notation = line?.cut_text(", ").1 else panic("{name} has no chime")
+      expect heard_in("set/rooms/0{index + 1}-{name}.wav") == notation
+      chimes[name] = notation
+    }
+
+    expect chimes["kept"] == "E5 - - C5"
+    key = read_file("set/answer-key.txt") else panic("the key wasn't saved")
+    expect key.lines().size == 2 + 5
+    for index, answer in key.lines()[2..] {
+      heard = heard_in("set/quiz/question-0{index + 1}.wav")
+      match answer.trim_prefix("{index + 1}. ").cut_text(" + ") {
+        (alone, none) => expect heard == chimes[alone]
+        (first, some(second)) => {
+          delays = List.filled_by(chimes[first].words().count(), delay => delay)
+          expect delays.any(delay => heard == mixed(chimes[first], chimes[second], delay))
+        }
+      }
+    }
+  })
+}
+
 const crowded_inn = "bells: C5\nminimum difference: 9\nroom Attic: calm\nroom Bar: urgent"
 
 test "the other rooms are still saved when one is left out" with scenarios {
@@ -249,6 +296,32 @@ test "a full disk is reported" with scenarios {
     scenarios.set_disk_fault(:full)
     result = run_command("inn -o set")
     expect result.exit_code == 3 and result.stderr.contains("the output is incomplete")
+  })
+}
+
+test "whatever interrupts a save, a folder that has the report is complete" with scenarios {
+  names = [
+    "rooms/01-door.wav", "quiz/question-01.wav", "quiz/index.html", "answer-key.txt", "chart.svg",
+    "plan.txt", "report.txt",
+  ]
+  with_plan("bells: C5\nroom Door: calm, C5", () => {
+    expect run_command("inn -o whole").exit_code == 0
+    result = simulate(() => run_command("inn -o set"))
+    has_report = read_file("set/report.txt") is not none
+    expect has_report or result.exit_code != 0
+    for name in names {
+      whole = read_file_bytes("whole/{name}") else panic("{name} wasn't saved")
+      saved = read_file_bytes("set/{name}")
+      expect saved == whole or (saved is none and not has_report)
+    }
+  })
+}
+
+test "a chime that's too long for a WAV stops the save" with scenarios {
+  with_plan("bells: C5\nstep: 2000\nroom Door: calm, C5{" -".repeat(25_000)} C5", () => {
+    expect run_command("inn -o set")
+      == CommandResult { exit_code: 3, stderr: "chimes: a chime is too long for a WAV file\n" }
+    expect read_file("set/report.txt") is none
   })
 }
 
