@@ -45,6 +45,20 @@ test "longer tunes are used if that leaves fewer rooms out" {
   expect compose(inn, 1, 100).left_out.is_empty()
 }
 
+fn shortfall_of(urgencies: [Urgency]) -> List<Int> {
+  left_out = urgencies.map(urgency => LeftOut {
+    room: Room { number: 1, name: "A", urgency, in_use: none },
+    tally: Tally { tried: 0, is_complete: true },
+  })
+
+  Composition { board: Board([], 1), left_out }.shortfall()
+}
+
+test "one room that's left out counts for more than any that are less urgent" {
+  expect shortfall_of([:normal, :normal, :calm]) < shortfall_of([:urgent])
+  expect shortfall_of([:urgent, :calm, :calm]) < shortfall_of([:urgent, :normal])
+}
+
 test "chimes start on different bells where they can" {
   var text = "bells: C5 D5 E5 G5 A5 C6\n"
   for number in 0..6 { text += "room {number}: urgent\n" }

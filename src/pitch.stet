@@ -63,6 +63,7 @@ pub fn name(pitch: Pitch) -> Text {
 
 expect parse("C4") == 48 and parse("a4") == 57 and parse("bb4") == 58
 expect parse("C#5") == parse("Db5") and parse("B#4") == parse("C5")
+expect parse("G#5").map(bell => name(bell)) == "Ab5"
 expect parse(each("", "C", "H4", "C10", "C##4", "Cb0", "B#9", "é4")) is none
 
 test "every pitch reads back from its name" {
