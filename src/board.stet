@@ -51,6 +51,7 @@ pub type Objection = beginning | too_close | overlap
 // Two rooms whose chimes in use can't both be kept, since one is the beginning of the other.
 pub data Clash { shorter: Text, longer: Text }
 
+// They're two of these rooms, and the chime of the one really is the beginning of the other's.
 pub spec fn is_real_clash(rooms: [Room], clash: Clash) -> Bool {
   any i, a in rooms {
     any j, b in rooms {
@@ -150,7 +151,7 @@ pub fn Board.offer(edit self, room: Room, candidate: Chime) -> Objection? {
   claim if result == :beginning { not begins_apart(old @entries, candidate) }
   claim if result == :too_close { not meets_minimum(old @entries, candidate, @minimum) }
 
-  // No other room can have it afterward.
+  // Once it has been offered, no other room can have it.
   claim not is_acceptable(@entries, candidate, @minimum)
 
   // A tune is never refused for an overlap that would be just as misleading without it.

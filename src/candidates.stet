@@ -91,7 +91,6 @@ pub fn generate(urgency: Urgency, bells: [Pitch], per_rhythm: Size, seed: Int) -
   all_rhythms = rhythms(urgency)
   for done, gaps in all_rhythms {
     invariant every found in tunes { uses_only(found, bells) and suits(found, urgency) }
-    invariant if bells.size.power(6) <= per_rhythm { is_complete }
     invariant every wanted: Chime {
       if is_complete
           and uses_only(wanted, bells)
@@ -100,7 +99,6 @@ pub fn generate(urgency: Urgency, bells: [Pitch], per_rhythm: Size, seed: Int) -
       }
     }
 
-    proof power_grows_with_exponent(bells.size, gaps.size + 1, 6)
     more = in_rhythm(gaps, bells, per_rhythm, edit rng)
     if not more.is_complete { is_complete = false }
     tunes.append(more.tunes)
@@ -122,16 +120,7 @@ fn in_rhythm(gaps: [Int], bells: [Pitch], most: Size, edit rng: random.Rng) -> C
   melodies = bells.size.pow(gaps.size + 1)
   numbers = sample_below(melodies, most, edit rng)
   var tunes = List<Chime>()
-  for done, number in numbers {
-    invariant every found in tunes { is_made_of(found, gaps, bells) }
-    invariant every wanted: Chime {
-      if is_made_of(wanted, gaps, bells) and numbers[..done].has(melody_number(wanted, bells)) {
-        tunes.has(wanted)
-      }
-    }
-
-    tunes.push(numbered_tune(gaps, bells, number))
-  }
+  for number in numbers { tunes.push(numbered_tune(gaps, bells, number)) }
 
   prove every wanted: Chime {
     if melodies <= most and is_made_of(wanted, gaps, bells) {
@@ -153,7 +142,6 @@ fn numbered_tune(gaps: [Int], bells: [Pitch], number: Int) -> Chime {
     }
   } by {
     melody_has_a_number(wanted, bells)
-    prove melody_in(wanted.steps) == melody_in(result.steps)
     rhythm_and_melody_make_the_tune(wanted.steps, result.steps)
   }
 
@@ -169,11 +157,6 @@ fn rhythms(urgency: Urgency) -> List<List<Int>> {
   pace = pace_of(urgency)
   var found = List<List<Int>>()
   for count in pace.fewest_notes - 1..pace.most_notes {
-    invariant every gaps in found { is_rhythm_for(gaps, urgency) }
-    invariant every wanted: List<Int> {
-      if is_rhythm_for(wanted, urgency) and wanted.size < count { found.has(wanted) }
-    }
-
     prove every wanted: List<Int> {
       if is_rhythm_for(wanted, urgency) {
         0 <= number_of(wanted, pace.gaps) < pace.gaps.size.power(wanted.size)
@@ -236,16 +219,9 @@ fn tune(gaps: [Int], melody: [Pitch]) -> Chime {
   var steps: List<Pitch?> = [melody[0]]
   for index, gap in gaps {
     invariant steps.size > 0 and steps[steps.size - 1] is not none
-    invariant gaps_in(steps) == gaps[..index] and melody_in(steps) == melody[..index + 1]
-    invariant every step in steps {
-      if step is some(bell) { melody.has(bell) }
-    }
 
-    spec before = steps
     steps.grow_by(gap - 1, none)
     steps.push(melody[index + 1])
-    prove steps[..before.size] == before
-    prove steps[..steps.size - 1].find_last_where(step => step is not none) == before.size - 1
   }
 
   Chime { steps }

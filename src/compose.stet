@@ -230,7 +230,6 @@ fn Pool.place(edit self, room: Room, aim: Aim, edit board: Board) -> Bool {
   while @waiting.pop() is some(candidate) {
     invariant board.minimum == old board.minimum and board.entries == old board.entries
     invariant @all == old @all and @drops_only_refused(board)
-    invariant @tally.tried == old @tally.tried and @tally.is_complete == old @tally.is_complete
 
     refusal = board.offer(room, candidate.tune)
     proof refusals_stand(old board.entries, board.entries, board.minimum)
@@ -247,9 +246,6 @@ fn Pool.rank(edit self, aim: Aim, board: Board) {
   claim every candidate in old @waiting { @is_waiting(candidate.tune) }
 
   for entry in board.entries[@compared..] {
-    invariant @waiting.size == old @waiting.size
-    invariant every i in 0..@waiting.size { @waiting[i].tune == (old @waiting)[i].tune }
-
     moves = difference.moves(entry.chime)
     for edit candidate in @waiting {
       candidate.nearest = min(candidate.nearest, difference.between_moves(candidate.moves, moves))

@@ -33,7 +33,6 @@ pub fn moves(chime: Chime) -> List<Move> {
     invariant found == moves_within(chime, notes[i - 1].step + 1)
 
     (from, to) = (notes[i - 1], notes[i])
-    prove every step in from.step + 1..to.step { chime.steps[step] is none }
     proof waits_add_no_move(chime, from.step + 1, to.step)
     found.push(Move { gap: to.step - from.step, interval: to.pitch - from.pitch })
   }

@@ -62,11 +62,7 @@ fn save(folder: cli.File, files: [outputs.File], step_ms: Int) {
   }
 
   for name in outputs.folders { io.make_folders("{path}/{name}") }
-  for done, file in files {
-    invariant every saved in files[..done] {
-      any io.save(target, _, _) returned _ { is_saved_as(saved, path, target) }
-    }
-
+  for file in files {
     target = path.inside(file.name) else panic("an output's name stays inside the folder")
     io.save(target, file.content.bytes(step_ms))
   }

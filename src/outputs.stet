@@ -1,7 +1,5 @@
 // The files that a run saves. A sound is only described here, and is made as it's saved, so that a
 // large inn's sounds are never all in memory at once.
-part proofs/outputs
-
 import unicode
 import ./board { Entry }
 import ./chart
@@ -72,11 +70,6 @@ pub fn files(inn: Plan, composition: Composition, seed: Int) -> List<File> {
   // The key is outside the quiz's folder, so that the folder can be handed to the staff.
   questions = quiz.questions(composition.board, seed)
   entries = composition.board.in_room_order()
-  proof permutation_all_pairs(
-    composition.board.entries,
-    entries,
-    (a, b) => a.room.number != b.room.number,
-  )
   texts: List<File> = [
     File { name: "quiz/index.html", content: :text(quiz.page(composition.board, questions)) },
     File { name: "answer-key.txt", content: :text(quiz.answer_key(questions)) },
@@ -94,8 +87,10 @@ fn room_sounds(entries: [Entry]) -> List<File> {
   }
 
   claim result.size == entries.size and every i, file in result { is_room_file(file, entries[i]) }
+
+  // This keeps their names apart from the other files'.
   claim every file in result { file.name.starts_with("ro") }
-  claim names_differ(result) by { a_name_has_one_number() }
+  claim names_differ(result)
 
   entries.map(entry => {
     calls: List<Call> = [Call { chime: entry.chime, start: 0 }]
@@ -139,12 +134,7 @@ fn next_plan(inn: Plan, composition: Composition) -> Plan {
   claim every index, room in inn.rooms { room.in_use is none or result.rooms[index] == room }
 
   var next = inn
-  for done, entry in composition.board.entries {
-    invariant is_filled_in(next, inn, composition.board.entries[..done])
-
-    next.put_in_use(entry.room.number, entry.chime)
-  }
-
+  for entry in composition.board.entries { next.put_in_use(entry.room.number, entry.chime) }
   next
 }
 
@@ -157,14 +147,7 @@ fn wav_name(room: Room) -> Text {
   }
 
   var name = room.number.zero_pad(2)
-  spec number = name
-  for word in letters.first_bytes(longest_slug).words() {
-    invariant name == number
-      or (name.starts_with(number) and name.size > number.size and name[number.size] == '-')
-
-    name += "-{word}"
-  }
-
+  for word in letters.first_bytes(longest_slug).words() { name += "-{word}" }
   "{name}.wav"
 }
 

@@ -20,6 +20,7 @@ spec fn Question.plays_its_rooms(self, entries: [Entry]) -> Bool {
     and every index, room in @rooms { entries.has(Entry { room, chime: @calls[index].chime }) }
 }
 
+// The questions are numbered in order, so each has a sound file and a line in the key of its own.
 spec fn are_right(all: [Question], entries: [Entry]) -> Bool {
   every index, question in all {
     question.number == index + 1 and question.plays_its_rooms(entries)
@@ -83,9 +84,7 @@ pub fn answer_key(all: [Question]) -> Text {
   claim result == key_heading + all.flat_map(question => question.answer())
 
   var key: Text = key_heading
-  for done, question in all {
-    invariant key == key_heading + all[..done].flat_map(earlier => earlier.answer())
-
+  for question in all {
     key += "{question.number}. {question.rooms.map(room => room.name).join(" + ")}\n"
   }
 

@@ -72,10 +72,7 @@ fn schedule(calls: [Call], step_ms: Int) -> List<(Int, Pitch)> {
   claim has_every_note(result, calls, step_ms) and has_no_other(result, calls, step_ms)
 
   var strikes = List<(Int, Pitch)>()
-  for done, call in calls {
-    invariant has_every_note(strikes, calls[..done], step_ms)
-      and has_no_other(strikes, calls, step_ms)
-
+  for call in calls {
     strikes.append(
       call.chime.notes().map(note => (first_sample(call.start + note.step, step_ms), note.pitch))
     )

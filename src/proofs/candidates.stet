@@ -9,7 +9,6 @@ proof fn gaps_span_the_tune(steps: [Pitch?]) {
   if steps[..steps.size - 1].find_last_where(step => step is not none) is some(before) {
     gaps_span_the_tune(steps[..before + 1])
     prove steps == steps[..before + 1] + steps[before + 1..steps.size - 1] + [steps[steps.size - 1]]
-    prove steps[before + 1..steps.size - 1].count(step => step is not none) == 0
   }
 }
 
@@ -88,8 +87,6 @@ proof fn number_spells_the_word<T: Exact>(word: [T], symbols: [T]) {
 proof fn divide_twice(number: Int, a: Int, b: Int) {
   require number >= 0, a > 0, b > 0
   claim number / (a * b) == number / a / b
-
-  division_is_unique(number, a * b, number / a / b, number / a % b * a + number % a)
 }
 
 spec fn melody_number(tune: Chime, bells: [Pitch]) -> Int {

@@ -8,11 +8,5 @@ proof fn rooms_are_listed_once(composition: Composition, plan: Plan) {
   prove every i, entry in entries {
     plan.rooms.get(entry.room.number - 1) == entry.room
       and every j in 0..i { entries[j].room != entry.room }
-  } by {
-    prove times_listed(entry.room, entries, composition.left_out) == plan.rooms.count_of(entry.room)
-    prove entries == entries[..i] + [entry] + entries[i + 1..]
-    prove plan.rooms.count_of(entry.room) <= 1
-    prove plan.rooms.has(entry.room)
-    prove entries[..i].count(other => other.room == entry.room) == 0
   }
 }

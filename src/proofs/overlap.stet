@@ -48,6 +48,8 @@ proof fn inside_or_joint(target: Chime, a: Chime, b: Chime) {
     }
   } by {
     strays_ignore_order(target, a, a_start, b, b_start, end)
+
+    // Whichever of the two strikes every note has no more strays by itself.
     partner_only_adds_strays(target, a, a_start, b, b_start, end)
     partner_only_adds_strays(target, b, b_start, a, a_start, end)
   }
