@@ -11,11 +11,13 @@ None.
 3. Every new chime differs from all the rest by at least the minimum that I chose.
 4. No two calls imitate a new chime, and no new chime supplies a missing note to an imitation of
    another room.
-5. A tune is refused for an overlap only if it's the one imitated, or one of its notes is needed
-   for the imitation.
-6. Every room gets a chime, or is named as left without one.
-7. A new chime uses only the bells that I have.
+5. A tune is refused only if it would break one of those rules. It's refused for an overlap only if
+   it's the one imitated, or one of its notes is needed for the imitation.
+6. Every room gets a chime, or is named as left without one. It's left out only once every
+   candidate has been refused.
+7. A new chime uses only the bells that I have, and suits its room's urgency.
 8. Each WAV plays the chime that it's meant to, and the answer key says what the quiz plays.
+9. The saved plan gives each room its own chime.
 
 ## Other rules
 
@@ -32,6 +34,8 @@ None.
 - A bell that's a whole chime by itself is kept out of new chimes, since they would imitate it.
 - Two rooms can't have names that differ only in case.
 - A new chime has three to six notes, and its last is struck within 14 steps of its first.
+- On average, a new chime's notes are 1 to 1.4 steps apart for an urgent room, 1.5 to 2.25 for a
+  normal one, and 2.5 to 3.5 for a calm one.
 - Short, smooth tunes are preferred. If that leaves rooms out, a second attempt prefers longer ones,
   and is used if it leaves fewer out, counting the most urgent rooms first.
 - The same plan and seed give the same chimes and the same quiz.
