@@ -5,6 +5,11 @@ pub fn samples_of(wav: [u8]) -> List<Int> {
   wav[44..].chunks(2).map(pair => Int(pair[0]) + 256 * Int(i8.wrap(pair[1])))
 }
 
+// The root mean square. Like an ear, and unlike `transcribe`, it takes no notice of phase.
+pub fn loudness(samples: [Int]) -> F64 {
+  (F64(samples.sum(sample => sample * sample)) / F64(samples.size)).sqrt()
+}
+
 // The usual frequencies of the bells that the tests use.
 const bells: List<(Text, F64)> = [("C5", 523.25), ("E5", 659.26), ("G5", 783.99), ("A5", 880.0)]
 

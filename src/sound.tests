@@ -1,4 +1,4 @@
-import ./listening { hertz_of, samples_of, transcribe }
+import ./listening { hertz_of, loudness, samples_of, transcribe }
 
 fn alone(notation: Str, step_ms: Int = 180) -> List<u8> {
   wav([Call { chime: chime.parse(notation), start: 0 }], step_ms)
@@ -21,6 +21,14 @@ test "a chime is heard note for note" {
   notation = each("C5", "A5 A5 A5 A5", "E5 - - C5", "G5 C5 - A5 - - - E5 G5 G5")
   step_ms = each(100, 180, 400)
   expect transcribe(alone(notation, step_ms), step_ms) == notation
+}
+
+// Each of these steps is a whole number of the bell's cycles, and about half of one more.
+test "a repeated note stands out from the one before it" {
+  (notation, step_ms) = each(("C5 C5", 150), ("G5 G5", 100), ("Ab5 Ab5", 180))
+  levels = samples_of(alone(notation, step_ms))
+  (again, moment) = (step_ms * 441 / 10, 1323)
+  expect loudness(levels[again..again + moment]) > 1.5 * loudness(levels[again - moment..again])
 }
 
 test "two calls are heard together" {
