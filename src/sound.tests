@@ -1,4 +1,5 @@
 import ./listening { hertz_of, loudness, samples_of, transcribe }
+import ./plan
 
 fn alone(notation: Str, step_ms: Int = 180) -> List<u8> {
   wav([Call { chime: chime.parse(notation), start: 0 }], step_ms)
@@ -29,6 +30,22 @@ test "a repeated note stands out from the one before it" {
   levels = samples_of(alone(notation, step_ms))
   (again, moment) = (step_ms * 441 / 10, 1323)
   expect loudness(levels[again..again + moment]) > 1.5 * loudness(levels[again - moment..again])
+}
+
+type Gap = Int where 1 <= it <= 3
+
+// The first strike rings out alone, to give the measure. The 5% is for the lowest bells, whose few
+// cycles make their loudness depend a little on where in a cycle they begin.
+test "a bell that's still ringing never weakens a strike" (
+  bell: Pitch,
+  step_ms: plan.StepMs,
+  gap: Gap,
+) {
+  second = 1500.ceil_div(step_ms)
+  starts: List<Size> = [0, second, second + gap]
+  calls = starts.map(start => Call { chime: Chime { steps: [bell] }, start })
+  levels = samples_of(wav(calls, step_ms))
+  expect loudness(levels.last_items(66_150)) >= 0.95 * loudness(levels.first_items(66_150))
 }
 
 test "two calls are heard together" {
