@@ -30,6 +30,7 @@ None.
 - What rings before an imitation's first note or after its last is ignored.
 - If a chime in use is heard inside another, its warning says so, in place of how two calls could
   imitate it. It names the first such room in the plan.
+- A bell that's struck while it still rings always gets louder.
 - A pitch is written back in one spelling, so G#5 becomes Ab5. Waits after the last note are dropped.
 - A bell that's a whole chime by itself is kept out of new chimes, since they would imitate it.
 - Two rooms can't have names that differ only in case.

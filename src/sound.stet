@@ -38,7 +38,7 @@ pub fn wav(calls: [Call], step_ms: Int) -> List<u8> {
   if u32.of(header_bytes + 2 * length) is none { fail TooLong {} }
   var mix = List.filled(length, 0.0)
   for (start, bell) in schedule(calls, step_ms) {
-    strike(edit mix[start..start + ring_samples], bell)
+    strike(edit mix[start..start + ring_samples], bell, start)
   }
 
   encode(mix)
@@ -83,7 +83,9 @@ fn schedule(calls: [Call], step_ms: Int) -> List<(Int, Pitch)> {
 
 fn first_sample(step: Int, step_ms: Int) -> Int { step * step_ms * sample_rate / 1000 }
 
-fn strike(edit out: [F64], bell: Pitch) {
+// `out` begins at sample `start` of the file. Each wave is timed from the file's first sample, so
+// that a strike is in phase with whatever still rings of the last one, and can't cancel it.
+fn strike(edit out: [F64], bell: Pitch, start: Int) {
   for partial in partials {
     hertz = pitch.hertz(bell) * partial.ratio
     if 2.0 * hertz >= F64(sample_rate) { continue }  // It would alias to some unrelated pitch.
@@ -92,7 +94,8 @@ fn strike(edit out: [F64], bell: Pitch) {
     angle = tau * hertz / F64(sample_rate)
     shrink = (-1.0 / (partial.seconds * F64(sample_rate))).exp()
     (cos, sin) = (shrink * angle.cos(), shrink * angle.sin())
-    var x = partial.level, y = 0.0
+    phase = angle * F64(start)
+    var x = partial.level * phase.cos(), y = partial.level * phase.sin()
     for at in 0..out.size {
       out[at] += y * envelope(at)
       (x, y) = (x * cos - y * sin, x * sin + y * cos)
