@@ -54,6 +54,17 @@ test "a mistake is reported with its line" {
   expect false
 }
 
+test "a room that would be lost in another line is refused" {
+  line = each(
+    "room Door: normal, E5 - C5  # was: urgent",
+    "room Door: normal, E5 - C5 room Bar: urgent",
+    "room Door: normal room Bar: urgent",
+    "# Downstairs\rroom Door: normal, E5 - C5",
+  )
+
+  expect parse("bells: C5\n{line}\nroom Snug: calm") fails Mistake { line: some(2), .. }
+}
+
 test "a setting can't be given twice" {
   line = each("bells: C5", "step: 100", "minimum difference: 2")
   expect parse("{line}\n{line}") fails Mistake { line: some(2), .. }
