@@ -1,3 +1,5 @@
+import ./samples { Tune }
+
 test "a whole plan is read" {
   text = """
     # The Heron
@@ -63,6 +65,51 @@ test "a room that would be lost in another line is refused" {
   )
 
   expect parse("bells: C5\n{line}\nroom Snug: calm") fails Mistake { line: some(2), .. }
+}
+
+table Extra | text: Str {
+  remark    | " # was"
+  room      | " room Bar"
+  colon     | ":"
+  urgency   | ": Urgent"
+  chime     | ", G5"
+  note      | " G5"
+  space     | "\u{a0}"
+}
+
+test "nothing that follows a room on its line takes its name, urgency or chime away" (
+  urgency: Urgency,
+  tune: Tune?,
+  extras: List<Extra>,
+) {
+  line = "room Door: {urgency.name}{tune.map(given => ", " + given.notation()) else ""}"
+  plan = parse("bells: C5\n{line}{extras.map(extra => extra.text).join("")}") catch _ {
+    expect not extras.is_empty()
+    return
+  }
+
+  door = plan.rooms[0]
+  expect door.name == "Door" and door.urgency == urgency
+  if tune is some(given) {
+    expect door.in_use is some(in_use) and given.chime().is_beginning_of(in_use)
+  }
+}
+
+// These are all the ways that Unicode has to end a line.
+test "no room is dropped, however the line above it ends" {
+  above = each("", "# Downstairs", "step: 100", "room Bar: calm", "room Bar: calm, G5")
+  ending = each("\n", "\r\n", "\r", "\u{b}", "\u{c}", "\u{85}", "\u{2028}", "\u{2029}")
+  plan = parse("bells: C5\nroom Snug: calm\n{above}{ending}room Door: calm") catch _ {
+    expect not ending.ends_with("\n")
+    return
+  }
+
+  expect plan.rooms.last()?.name == "Door"
+}
+
+test "a name may have a colon, or an urgency" {
+  name = each("Spa: calmer pool", "Calm: the spa", "Urgent", "East: room 2, calm")
+  expect parse("bells: C5\nroom {name}: normal").rooms[0].name == name
 }
 
 test "a setting can't be given twice" {
