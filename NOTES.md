@@ -34,6 +34,8 @@ None.
 - A pitch is written back in one spelling, so G#5 becomes Ab5. Waits after the last note are dropped.
 - A bell that's a whole chime by itself is kept out of new chimes, since they would imitate it.
 - Two rooms can't have names that differ only in case.
+- A room's name may have a colon, but not one that's followed by urgent, normal or calm. A comment
+  needs a line of its own, and a line ends with LF or CR LF.
 - A new chime has three to six notes, and its last is struck within 14 steps of its first.
 - On average, a new chime's notes are 1 to 1.4 steps apart for an urgent room, 1.5 to 2.25 for a
   normal one, and 2.5 to 3.5 for a calm one.

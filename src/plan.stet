@@ -71,6 +71,10 @@ pub fn parse(text: Str) -> Plan {
 
     line = unicode.trim(padded)
     prove lines[..index + 1] == lines[..index] + [padded]
+    if line.chars.any(is_line_break) {
+      fail Mistake { line: index + 1, message: "a line has to end with LF or CR LF" }
+    }
+
     if line.is_empty() or line.starts_with("#") { continue }
     draft.read_line(line) catch e { fail Mistake { line: index + 1, message: e.message } }
   }
@@ -83,6 +87,11 @@ pub fn parse(text: Str) -> Plan {
     step_ms: draft.step_ms else default_step_ms,
     rooms: draft.rooms,
   }
+}
+
+// An editor may start a new line at any of these, though `lines` doesn't.
+fn is_line_break(c: Char) -> Bool {
+  c is '\r' | '\u{b}' | '\u{c}' | '\u{85}' | '\u{2028}' | '\u{2029}'
 }
 
 fn Draft.read_line(edit self, line: Str) {
@@ -175,6 +184,11 @@ fn Draft.add_room(edit self, name: Str, value: Str) {
     fail BadLine { message: "a room's name can't have a control character" }
   }
 
+  // Such a name has swallowed what was meant as the room's urgency, and perhaps its chime.
+  if name.split(':').list()[1..].any(part => starts_with_urgency(part)) {
+    fail BadLine { message: "there's a colon after the urgency: start a new line for what follows" }
+  }
+
   if not @name_keys.add(unicode.name_key(name)) {
     fail BadLine { message: "there's already a room named \"{name}\"" }
   }
@@ -186,6 +200,13 @@ fn Draft.add_room(edit self, name: Str, value: Str) {
   var in_use: Chime? = none
   if notation is some(written) { in_use = parse_chime(written) }
   @rooms.push(Room { number: @rooms.size + 1, name, urgency, in_use })
+}
+
+const letters = ascii_set_where(c => c is 'a'..='z')
+
+fn starts_with_urgency(text: Str) -> Bool {
+  words = unicode.trim(text).lower_ascii()
+  Urgency.from_name(words[..words.bytes.skip(0, letters)]) is not none
 }
 
 fn parse_chime(notation: Str) -> Chime {
