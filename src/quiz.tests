@@ -50,3 +50,22 @@ test "the page is the same whatever the answers are" {
   board = board_of(four_rooms)
   expect page(board, questions(board, 1)) == page(board, questions(board, 2))
 }
+
+// A question about these rooms, which plays nothing.
+fn about(names: [Str]) -> Question {
+  rooms = names.map(name => Room { number: 1, name, urgency: :calm, in_use: none })
+  Question { number: 1, rooms, calls: [] }
+}
+
+fn answer_for(names: [Str]) -> Text { answer_key([about(names)]).trim_prefix(key_heading) }
+
+test "a room with a plus in its name isn't taken for two" {
+  expect answer_for(["Bar", "Grill"]) == "1. Bar + Grill\n"
+  expect answer_for(["Bar + Grill"]) == "1. \"Bar + Grill\"\n"
+  expect answer_for(["Bar + Grill", "Snug"]) == "1. \"Bar + Grill\" + Snug\n"
+}
+
+test "the page's list of rooms shows where each name ends" {
+  html = page(board_of("room Bar · Grill: calm, C5\nroom Snug: calm, E5"), [])
+  expect html.replace("&quot;", `"`).contains(`The rooms are: "Bar · Grill" · Snug.`)
+}
