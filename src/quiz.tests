@@ -69,3 +69,26 @@ test "the page's list of rooms shows where each name ends" {
   html = page(board_of("room Bar · Grill: calm, C5\nroom Snug: calm, E5"), [])
   expect html.replace("&quot;", `"`).contains(`The rooms are: "Bar · Grill" · Snug.`)
 }
+
+// Every name of up to this many characters, from a letter and those that the key itself uses.
+fn awkward_names(longest: Int) -> List<Text> {
+  if longest == 0 { return [] }
+  var names = List<Text>()
+  for rest in awkward_names(longest - 1) + [""] {
+    for first in ["A", " ", "+", `"`] { names.push("{first}{rest}") }
+  }
+
+  names
+}
+
+test "no two answers are written alike" {
+  var written = Set.of(awkward_names(7).map(name => answer_for([name])))
+  expect written.size == awkward_names(7).size
+  for first in awkward_names(3) {
+    for second in awkward_names(3) {
+      answer = answer_for([first, second])
+      expect not written.has(answer)
+      written.add(answer)
+    }
+  }
+}
