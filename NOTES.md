@@ -41,6 +41,8 @@ None.
   normal one, and 2.5 to 3.5 for a calm one.
 - Short, smooth tunes are preferred. If that leaves rooms out, a second attempt prefers longer ones,
   and is used if it leaves fewer out, counting the most urgent rooms first.
+- In the answer key, a name that has a + or begins with a quote is put in quotes. So is one with a ·
+  in the quiz's list of rooms.
 - The same plan and seed give the same chimes and the same quiz.
 - When some rooms are left out, the others' files are still saved.
 - If saving fails partway, the folder has no report.txt, and has to be emptied before it's used again.

@@ -67,12 +67,21 @@ fn together(number: Int, first: Entry, second: Entry, edit rng: random.Rng) -> Q
   Question { number, rooms: [first.room, second.room], calls }
 }
 
+// A name as it's written in a list that has `mark` between its names. One that could be misread
+// there goes in quotes, and any quotes of its own are doubled.
+fn set_apart(name: Str, mark: Str) -> Text {
+  claim result == name or result == `"` + name.replace(`"`, `""`) + `"`
+
+  if not name.contains(mark) and not name.starts_with(`"`) { return name }
+  `"` + name.replace(`"`, `""`) + `"`
+}
+
 const key_heading = "Answer key. Where two rooms ring together, either order is right.\n\n"
 
 spec fn Question.answer(self) -> [u8] {
   names: [u8] = match @rooms {
-    [alone] => alone.name
-    [first, second] => first.name + " + " + second.name
+    [alone] => set_apart(alone.name, "+")
+    [first, second] => set_apart(first.name, "+") + " + " + set_apart(second.name, "+")
     else => ""
   }
 
@@ -85,7 +94,8 @@ pub fn answer_key(all: [Question]) -> Text {
 
   var key: Text = key_heading
   for question in all {
-    key += "{question.number}. {question.rooms.map(room => room.name).join(" + ")}\n"
+    names = question.rooms.map(room => set_apart(room.name, "+"))
+    key += "{question.number}. {names.join(" + ")}\n"
   }
 
   key
@@ -106,6 +116,7 @@ pub fn page(board: Board, all: [Question]) -> Text {
   }
 
   names = board.in_room_order().map(entry => entry.room.name)
+  listed = names.map(name => set_apart(name, "·")).join(" · ")
   var choices = List<Html>()
   for name in names { choices.push("<option value='{name}'></option>") }
   html: Html = """
@@ -121,7 +132,7 @@ pub fn page(board: Board, all: [Question]) -> Text {
       @media print \{ audio \{ display: none; } }
     </style>
     <h1>Who is calling?</h1>
-    <p>Play each call, and write down whose it is. The rooms are: {names.join(" · ")}.</p>
+    <p>Play each call, and write down whose it is. The rooms are: {listed}.</p>
     <datalist id="rooms">{choices}</datalist>
     <ol>
     {items}</ol>
