@@ -1,3 +1,5 @@
+import ./listening
+
 fn board_of(rooms: Str) -> Board { Board(plan.parse("bells: C5\n{rooms}").rooms, 1) }
 
 // Hall and Loft are most like each other, and so are Yard and Well.
@@ -37,6 +39,12 @@ test "the order depends on the seed" {
 test "a lone room has no pair, and a room without a chime isn't asked" {
   board = board_of("room Hall: calm, C5\nroom Loft: calm")
   expect answers(questions(board, 1)) == ["Hall"]
+}
+
+test "a desk bell isn't hidden under a doorbell's last note" {
+  board = board_of("room Desk: normal, C5\nroom Front door: normal, E5 - C5")
+  pair = questions(board, each(1..=12))[2]
+  expect listening.transcribe(sound.wav(pair.calls, 180), 180) != "E5 - C5"
 }
 
 test "the page plays every question, and escapes names" {
