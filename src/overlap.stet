@@ -60,7 +60,7 @@ pub spec fn never_imitate(target: Chime, a: Chime, b: Chime) -> Bool {
   every a_start: Int, b_start: Int { not imitate_at(target, a, a_start, b, b_start) }
 }
 
-spec fn strikes_all(target: Chime, played: Chime, start: Int) -> Bool {
+pub spec fn strikes_all(target: Chime, played: Chime, start: Int) -> Bool {
   every step in 0..target.steps.size {
     target.steps[step] is none or bell_at(played, step - start) == target.steps[step]
   }

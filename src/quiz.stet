@@ -3,6 +3,7 @@
 import markup
 import random
 import ./board { Board, Entry }
+import ./overlap
 import ./plan { Room }
 import ./sound { Call }
 
@@ -20,10 +21,21 @@ spec fn Question.plays_its_rooms(self, entries: [Entry]) -> Bool {
     and every index, room in @rooms { entries.has(Entry { room, chime: @calls[index].chime }) }
 }
 
+// The call strikes some bell at a step when the other doesn't.
+spec fn is_heard_beside(call: Call, other: Call) -> Bool {
+  not overlap.strikes_all(call.chime, other.chime, other.start - call.start)
+}
+
+spec fn Question.hides_no_call(self) -> Bool {
+  if @calls is [first, second] {
+    is_heard_beside(first, second) and is_heard_beside(second, first)
+  }
+}
+
 // The questions are numbered in order, so each has a sound file and a line in the key of its own.
 spec fn are_right(all: [Question], entries: [Entry]) -> Bool {
   every index, question in all {
-    question.number == index + 1 and question.plays_its_rooms(entries)
+    question.number == index + 1 and question.plays_its_rooms(entries) and question.hides_no_call()
   }
 }
 

@@ -1,4 +1,5 @@
 import ./listening
+import ./samples { FewTunes }
 
 fn board_of(rooms: Str) -> Board { Board(plan.parse("bells: C5\n{rooms}").rooms, 1) }
 
@@ -45,6 +46,20 @@ test "a desk bell isn't hidden under a doorbell's last note" {
   board = board_of("room Desk: normal, C5\nroom Front door: normal, E5 - C5")
   pair = questions(board, each(1..=12))[2]
   expect listening.transcribe(sound.wav(pair.calls, 180), 180) != "E5 - C5"
+}
+
+test "any chimes get their pairs, in which each adds a note" (tunes: FewTunes, seed: Int) {
+  rooms = samples.rooms_using(tunes)
+  pairs = questions(Board(rooms, 1), seed)[rooms.size..]
+  expect pairs.size == if rooms.size < 2 { 0 } else { rooms.size.ceil_div(2) }
+  for pair in pairs {
+    [first, second] = pair.calls.map(call => {
+      Set.of(call.chime.notes().map(note => (call.start + note.step, note.pitch)))
+    }) else panic("a pair has two calls")
+
+    expect not first.has_all(second) and not second.has_all(first)
+    expect pair.calls[1].start < pair.calls[0].chime.steps.size
+  }
 }
 
 test "the page plays every question, and escapes names" {
