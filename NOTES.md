@@ -41,6 +41,7 @@ None.
   normal one, and 2.5 to 3.5 for a calm one.
 - Short, smooth tunes are preferred. If that leaves rooms out, a second attempt prefers longer ones,
   and is used if it leaves fewer out, counting the most urgent rooms first.
+- When two rooms ring together in the quiz, each has a note that the other doesn't strike with it.
 - In the answer key, a name that has a + or begins with a quote is put in quotes. So is one with a ·
   in the quiz's list of rooms.
 - The same plan and seed give the same chimes and the same quiz.

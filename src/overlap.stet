@@ -153,7 +153,8 @@ fn led_by_first(target: Chime, a: Chime, b: Chime) -> Timing? {
   none
 }
 
-fn first_missed(target: Chime, a: Chime, start: Int) -> Int? {
+// The step of the target's first note that `a` doesn't strike, if `a` begins at `start`.
+pub fn first_missed(target: Chime, a: Chime, start: Int) -> Int? {
   claim (result is none) == strikes_all(target, a, start)
   claim if result is some(step) {
     0 <= step < target.steps.size

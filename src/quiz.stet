@@ -72,9 +72,20 @@ pub fn questions(board: Board, seed: Int) -> List<Question> {
   all
 }
 
-// The second joins in at some point up to the first one's last note.
+// The second joins in at some point up to the first one's last note, where neither is hidden.
 fn together(number: Int, first: Entry, second: Entry, edit rng: random.Rng) -> Question {
-  start = rng.below(first.chime.steps.size)
+  claim result.number == number and result.rooms == [first.room, second.room]
+  claim result.calls.size == 2 and result.hides_no_call()
+  claim result.calls[0].chime == first.chime and result.calls[1].chime == second.chime
+
+  starts = List.filled_by(first.chime.steps.size, step => step).filter(step => {
+    overlap.first_missed(first.chime, second.chime, step) is not none
+      and overlap.first_missed(second.chime, first.chime, -step) is not none
+  })
+
+  // If both have several notes, the last step will do. If one has only one, the first step will.
+  if starts.is_empty() { panic("neither chime is the beginning of the other") }
+  start = starts[rng.below(starts.size)]
   calls: List<Call> = [Call { chime: first.chime, start: 0 }, Call { chime: second.chime, start }]
   Question { number, rooms: [first.room, second.room], calls }
 }
