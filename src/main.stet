@@ -25,6 +25,11 @@ const melodies_per_rhythm = 1000
 type Failure = bad_input(Text) | write_failed(Text)
 
 fn read_plan(file: cli.File) -> plan.Plan {
+  // The plan is what the whole of that file says.
+  claim before io.read_text(source, _) { source == file.path() }
+  claim before plan.parse(given) { last io.read_text returned read and given == read }
+  claim if succeeds { last plan.parse returned parsed and result == parsed }
+
   text = io.read_text(file.path()) catch e { fail Failure.bad_input("{e}") }
   plan.parse(text) catch e {
     place = if e.line is some(line) { "{file.text()}:{line}" } else { "{file.text()}" }
@@ -39,6 +44,10 @@ spec fn is_saved_as(file: outputs.File, folder: Path, target: Path) -> Bool {
 // Only an empty folder will do. Otherwise a sound from an earlier run could be left among the new
 // ones and be installed by mistake, or the plan itself could be overwritten.
 fn save(folder: cli.File, files: [outputs.File], step_ms: Int) {
+  // Nothing is saved unless the folder was found empty.
+  claim before io.list_names(listed) { listed == folder.path() }
+  claim before io.save(_, _, _) { last io.list_names returned names and names.is_empty() }
+
   // Nothing is saved but a file's own content, under its own name.
   claim before io.save(target, bytes, _) {
     any file in files {

@@ -32,6 +32,7 @@ const partials: List<Partial> = [
 
 pub fn wav(calls: [Call], step_ms: Int) -> List<u8> {
   require calls.size > 0
+  claim before schedule(played, at_ms) { played == calls and at_ms == step_ms }
 
   last_step = calls.map(call => call.start + call.chime.steps.size - 1).max() else panic("no calls")
   length = first_sample(last_step, step_ms) + ring_samples
