@@ -2,7 +2,19 @@
 
 ## Open questions about the spec
 
-None.
+- **Should a tune in another key count as a beginning, or as an imitation?** The difference ignores
+  the key, but these two checks need the same bells. So "C5 C5 C5 C5" is accepted beside
+  "E5 E5 E5 E5 G5 D5 A5", which starts the same way a little higher. Refusing it would help staff who
+  can't tell pitches apart, and would leave fewer tunes.
+- **Should it search longer before it leaves a room out?** A choice is never taken back. With one
+  bell, a minimum of 3, two calm rooms and an urgent one, seed 1 leaves a room out and seed 2
+  doesn't. It could try several seeds by itself, and take that many times as long.
+- **Should a room get an uneven tune if nothing else will do?** Only the numbers of notes and the gaps
+  that are listed below are tried. Others with the same average pace, such as "E5 - - - - E5 E5" for
+  a calm room, would fit some rooms that are now left out.
+- **Should every card in the chart have the same scale?** It does, so that paces can be compared. But
+  one long chime in use, such as a clock's, squeezes the others until some notes' names are covered.
+  Each card could have its own scale.
 
 ## Rules that must always hold
 
@@ -23,8 +35,9 @@ None.
 
 - A chime is the beginning of another if the other starts with the same bells at the same times.
   That includes an identical chime, but not the same tune in another key.
-- A chime in use may have pitches that aren't among the bells, and any length that fits in a WAV.
-  It's one note at a time, and is played at the plan's step, which is from 20 to 2000 ms.
+- A chime in use may have pitches that aren't among the bells, and any length that fits in a WAV
+  along with its partner in the quiz. It's one note at a time, and is played at the plan's step,
+  which is from 20 to 2000 ms.
 - When a plan is refused because one chime in use begins another, both rooms are named.
 - Chimes in use that can imitate each other stay, with a warning, as do those that are too alike.
 - What rings before an imitation's first note or after its last is ignored.
@@ -36,14 +49,16 @@ None.
 - Two rooms can't have names that differ only in case.
 - A room's name may have a colon, but not one that's followed by urgent, normal or calm. A comment
   needs a line of its own, and a line ends with LF or CR LF.
-- A new chime has three to six notes, and its last is struck within 14 steps of its first.
-- On average, a new chime's notes are 1 to 1.4 steps apart for an urgent room, 1.5 to 2.25 for a
-  normal one, and 2.5 to 3.5 for a calm one.
+- A new chime's last note is struck within 14 steps of its first. Its urgency sets its pace:
+  - Urgent: four to six notes, each 1 or 2 steps after the last, and 1 to 1.4 on average.
+  - Normal: four to six notes, each 1 to 3 steps after the last, and 1.5 to 2.25 on average.
+  - Calm: three to five notes, each 2 to 4 steps after the last, and 2.5 to 3.5 on average.
 - Short, smooth tunes are preferred. If that leaves rooms out, a second attempt prefers longer ones,
   and is used if it leaves fewer out, counting the most urgent rooms first.
 - When two rooms ring together in the quiz, each has a note that the other doesn't strike with it.
 - In the answer key, a name that has a + or begins with a quote is put in quotes. So is one with a ·
   in the quiz's list of rooms.
 - The same plan and seed give the same chimes and the same quiz.
+- The report's count of tunes tried includes those that other rooms took, and its reasons don't.
 - When some rooms are left out, the others' files are still saved.
 - If saving fails partway, the folder has no report.txt, and has to be emptied before it's used again.
