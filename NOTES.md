@@ -2,19 +2,7 @@
 
 ## Open questions about the spec
 
-- **Should a tune in another key count as a beginning, or as an imitation?** The difference ignores
-  the key, but these two checks need the same bells. So "C5 C5 C5 C5" is accepted beside
-  "E5 E5 E5 E5 G5 D5 A5", which starts the same way a little higher. Refusing it would help staff who
-  can't tell pitches apart, and would leave fewer tunes.
-- **Should it search longer before it leaves a room out?** A choice is never taken back. With one
-  bell, a minimum of 3, two calm rooms and an urgent one, seed 1 leaves a room out and seed 2
-  doesn't. It could try several seeds by itself, and take that many times as long.
-- **Should a room get an uneven tune if nothing else will do?** Only the numbers of notes and the gaps
-  that are listed below are tried. Others with the same average pace, such as "E5 - - - - E5 E5" for
-  a calm room, would fit some rooms that are now left out.
-- **Should every card in the chart have the same scale?** It does, so that paces can be compared. But
-  one long chime in use, such as a clock's, squeezes the others until some notes' names are covered.
-  Each card could have its own scale.
+None.
 
 ## Rules that must always hold
 
@@ -40,7 +28,8 @@
   which is from 20 to 2000 ms.
 - When a plan is refused because one chime in use begins another, both rooms are named.
 - Chimes in use that can imitate each other stay, with a warning, as do those that are too alike.
-- What rings before an imitation's first note or after its last is ignored.
+- An imitation needs the same bells, so one in another key doesn't count. What rings before its first
+  note or after its last is ignored.
 - If a chime in use is heard inside another, its warning says so, in place of how two calls could
   imitate it. It names the first such room in the plan.
 - A bell that's struck while it still rings always gets louder.
@@ -55,6 +44,8 @@
   - Calm: three to five notes, each 2 to 4 steps after the last, and 2.5 to 3.5 on average.
 - Short, smooth tunes are preferred. If that leaves rooms out, a second attempt prefers longer ones,
   and is used if it leaves fewer out, counting the most urgent rooms first.
+- A room is left out without trying other seeds, or uneven tunes outside its pace, since the pace is
+  how staff hear the urgency.
 - When two rooms ring together in the quiz, each has a note that the other doesn't strike with it.
 - In the answer key, a name that has a + or begins with a quote is put in quotes. So is one with a ·
   in the quiz's list of rooms.
