@@ -1,3 +1,4 @@
+import ./pitch { Pitch }
 import ./viewing { view }
 
 fn chart_of(rooms: Str) -> Text {
@@ -36,4 +37,90 @@ test "quick notes are readable on the tightest shared scale" {
   loft = view(chart_of(rooms)).cards[1]
   expect loft.circles.map(circle => circle.x) == [28, 47, 67]
   expect loft.covered_names() == []
+}
+
+// These add up to chimes on both sides of 14 steps, and to waits that are longer than a card is
+// wide.
+table Gap | steps: Int {
+  quick   | 1
+  even    | 2
+  slow    | 4
+  pause   | 12
+  silence | 31
+}
+
+type Moves = List<(Gap, Pitch?)> where it.size <= 20
+
+// A move with no pitch repeats the note, which is when names come closest.
+data Sketch { urgency: Urgency, first: Pitch, moves: Moves }
+
+type Sketches = List<Sketch> where 1 <= it.size <= 7
+
+fn entries_from(sketches: Sketches) -> List<Entry> {
+  List.filled_by(sketches.size, index => {
+    sketch = sketches[index]
+    var bell = sketch.first, steps: List<Pitch?> = [sketch.first]
+    for (gap, next) in sketch.moves {
+      bell = next else bell
+      steps.grow_by(gap.steps - 1, none)
+      steps.push(bell)
+    }
+
+    in_use = chime.Chime { steps }
+    room = plan.Room { number: index + 1, name: "R{index + 1}", urgency: sketch.urgency, in_use }
+    Entry { room, chime: in_use }
+  })
+}
+
+test "every note can be read on its own room's card" (sketches: Sketches) {
+  entries = entries_from(sketches)
+  cards = view(svg(entries)).cards
+  expect cards.map(shown => shown.headings[0].text) == entries.map(entry => entry.room.name)
+  for index, shown in cards {
+    written = entries[index].chime.notation()
+    expect shown.note_names.map(name => name.text).join(" ") == written.replace(" -", "")
+    expect shown.note_names.map(name => (name.x, name.y - 3))
+      == shown.circles.map(circle => (circle.x, circle.y))
+    expect shown.covered_names() == []
+    for circle in shown.circles {
+      expect circle.area().fits_in(shown.area.width, shown.area.height)
+      expect circle.area().top > shown.headings[0].y + 4
+    }
+  }
+}
+
+test "cards are in reading order, and never overlap" (sketches: Sketches) {
+  picture = view(svg(entries_from(sketches)))
+  areas = picture.cards.map(shown => shown.area)
+  for index, area in areas {
+    expect area.fits_in(picture.width, picture.height)
+    for earlier in areas[..index] {
+      expect earlier.bottom() < area.top
+        or (earlier.top == area.top and earlier.right() < area.left)
+    }
+  }
+}
+
+test "the longest chime of up to 14 steps sets the scale for all of those" (sketches: Sketches) {
+  entries = entries_from(sketches)
+  spans = entries.map(entry => entry.chime.steps.size - 1)
+  longest = spans.filter(span => 1 <= span <= 14).max() else 1
+  for index, shown in view(svg(entries)).cards {
+    if spans[index] > 14 { continue }
+    expect shown.area.height == 170
+    expect shown.circles.map(circle => circle.x)
+      == entries[index].chime.notes().map(note => 28 + 274 * note.step / longest)
+  }
+}
+
+test "a chime's gaps are in proportion, to within a pixel" (sketches: Sketches) {
+  entries = entries_from(sketches)
+  for index, shown in view(svg(entries)).cards {
+    (notes, distances) = (entries[index].chime.notes(), shown.distances())
+    expect distances.size == notes.size
+    (span, length) = (notes[notes.size - 1].step, distances[notes.size - 1])
+    for at, note in notes {
+      expect (distances[at] * span - note.step * length).abs() <= span
+    }
+  }
 }

@@ -24,12 +24,13 @@ pub fn Circle.area(self) -> Area {
   Area { left: @x - @radius, top: @y - @radius, width: 2 * @radius, height: 2 * @radius }
 }
 
-// The headings are the room's name and its urgency.
+// The headings are the room's name and its urgency, and the strokes join the notes.
 pub data Card {
   area: Area,
   headings: List<Label> = [],
   circles: List<Circle> = [],
   note_names: List<Label> = [],
+  strokes: List<List<(Int, Int)>> = [],
 }
 
 // The ink of the widest note's name, C#5, in a wide font, DejaVu Sans.
@@ -46,6 +47,19 @@ pub fn Card.covered_names(self) -> List<Text> {
   })
 
   covered.map(name => name.text)
+}
+
+// How far to the right the eye has traveled at each circle, as it follows the strokes.
+pub fn Card.distances(self) -> List<Int> {
+  var found = List<Int>(), traveled = 0
+  for stroke in @strokes {
+    for index, point in stroke {
+      if index > 0 { traveled += point.0 - stroke[index - 1].0 }
+      if @circles.get(found.size) is some(next) and point == (next.x, next.y) { found.push(traveled) }
+    }
+  }
+
+  found
 }
 
 pub data Picture { width: Int, height: Int, cards: List<Card> }
@@ -78,6 +92,9 @@ fn view_card(group: Str) -> Card {
     if element.starts_with("circle") {
       (x, y) = (number(element, "cx"), number(element, "cy"))
       card.circles.push(Circle { x, y, radius: number(element, "r"), layer })
+    } else if element.starts_with("polyline") {
+      pairs = attribute(element, "points").words().map(pair => pair.split(',').map(whole_number))
+      card.strokes.push(pairs.map(pair => (pair[0], pair[1])))
     } else if element.starts_with("text") {
       size = attribute(element, "font-size").to_float() else panic("a size is a number")
       text = element.cut('>').1 else panic("a tag is closed")
