@@ -18,6 +18,7 @@ None.
 7. A new chime uses only the bells that I have, and suits its room's urgency.
 8. Each WAV plays the chime that it's meant to, and the answer key says what the quiz plays.
 9. The saved plan gives each room its own chime.
+10. Every note of every chime is drawn on its own room's card, and no note covers another's name.
 
 ## Other rules
 

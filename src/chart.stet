@@ -1,22 +1,30 @@
 // An SVG chart to learn the chimes from. Each room has a card, on which time runs to the right and
-// pitch runs upward, on the same scale in every card.
+// pitch runs upward. A long chime runs over several lines, on a taller card.
 import markup
 import unicode
 import ./board { Entry }
-import ./chime { Note }
+import ./chime { Chime, Note }
 import ./pitch
 import ./plan { Urgency }
 
 const columns = 3
 const margin = 16
 const card_width = 330
-const card_height = 170
+const one_line_card_height = 170
 
-// The part of a card in which the notes are drawn.
+// The part of a card in which the first line of notes is drawn.
 const plot_left = 28
 const plot_width = 274
 const plot_top = 56
 const plot_height = 90
+const line_gap = 48
+const line_height = plot_height + line_gap
+
+// Chimes of up to this many steps share a time scale. With more, notes' names would run together.
+const most_shared_steps = 14
+
+// A longer chime has this many steps to a line, which keeps its dots from touching.
+const wrapped_steps = 12
 
 // A longer name is squeezed to fit its card.
 const roomy_name_chars = 24
@@ -27,36 +35,64 @@ table color(urgency: Urgency) -> Str {
   :calm   => "#3d7a4e"
 }
 
-// Neither span is ever 0.
+// `steps` is how many fit on a line. Neither span is ever 0.
 data Scale { steps: Int, highest: Int, semitones: Int }
 
-fn scale_for(entries: [Entry]) -> Scale {
+fn last_step(tune: Chime) -> Int { tune.steps.size - 1 }
+fn is_long(tune: Chime) -> Bool { last_step(tune) > most_shared_steps }
+
+fn shared_scale(entries: [Entry]) -> Scale {
   notes = entries.flat_map(entry => entry.chime.notes())
   pitches = notes.map(note => Int(note.pitch))
   (some(lowest), some(highest)) = (pitches.min(), pitches.max()) else panic("a chime has notes")
-  last_step = notes.map(note => note.step).max() else panic("a chime has notes")
-  Scale { steps: max(last_step, 1), highest, semitones: max(highest - lowest, 1) }
+  var steps = 1
+  for entry in entries {
+    if not is_long(entry.chime) { steps = max(steps, last_step(entry.chime)) }
+  }
+
+  Scale { steps, highest, semitones: max(highest - lowest, 1) }
 }
 
+fn Scale.suited_to(self, tune: Chime) -> Scale {
+  if is_long(tune) { Scale { ..self, steps: wrapped_steps } } else { self }
+}
+
+// A line ends at the step at which the next begins, and a note there goes on the earlier one.
+fn Scale.line_of(self, step: Int) -> Int { max(step - 1, 0) / @steps }
+
+// How far the note is below the top of its line.
+fn Scale.depth(self, note: Note) -> Int { (@highest - note.pitch) * plot_height / @semitones }
+
+fn line_top(line: Int) -> Int { plot_top + line * line_height }
+
 fn Scale.place(self, note: Note) -> (Int, Int) {
-  x = plot_left + note.step * plot_width / @steps
-  y = plot_top + (@highest - note.pitch) * plot_height / @semitones
-  (x, y)
+  line = @line_of(note.step)
+  x = plot_left + (note.step - line * @steps) * plot_width / @steps
+  (x, line_top(line) + @depth(note))
+}
+
+fn Scale.card_height(self, tune: Chime) -> Int {
+  one_line_card_height + @line_of(last_step(tune)) * line_height
 }
 
 pub fn svg(entries: [Entry]) -> Text {
-  var cards = List<Html>()
+  var cards = List<Html>(), height = margin
   if not entries.is_empty() {
-    scale = scale_for(entries)
-    for index, entry in entries {
-      x = margin + index % columns * (card_width + margin)
-      y = margin + index / columns * (card_height + margin)
-      cards.push("<g transform='translate({x} {y})'>{card(entry, scale)}</g>\n")
+    common = shared_scale(entries)
+    for row in entries.chunks(columns) {
+      var tallest = 0
+      for column, entry in row {
+        scale = common.suited_to(entry.chime)
+        x = margin + column * (card_width + margin)
+        cards.push("<g transform='translate({x} {height})'>{card(entry, scale)}</g>\n")
+        tallest = max(tallest, scale.card_height(entry.chime))
+      }
+
+      height += tallest + margin
     }
   }
 
   width = margin + columns * (card_width + margin)
-  height = margin + entries.size.ceil_div(columns) * (card_height + margin)
   picture: Html = """
     <svg xmlns="http://www.w3.org/2000/svg" viewBox="0 0 {width} {height}" font-family="sans-serif">
     <rect width="{width}" height="{height}" fill="#f3eee3"/>
@@ -66,24 +102,64 @@ pub fn svg(entries: [Entry]) -> Text {
   picture.xml()
 }
 
-fn card(entry: Entry, scale: Scale) -> Html {
-  ink = color(entry.room.urgency)
-  var points = "", dots = List<Html>()
-  for note in entry.chime.notes() {
+// The points that join the notes, for each line. A gap that doesn't fit runs off the right of one
+// line and on from the left of the next, so that its parts add up to its length.
+fn trails(notes: [Note], scale: Scale) -> List<Text> {
+  var lines = List<Text>(), points = "", previous = notes[0]
+  for note in notes {
+    for line in scale.line_of(previous.step)..scale.line_of(note.step) {
+      steps_to_edge = (line + 1) * scale.steps - previous.step
+      fall = scale.depth(note) - scale.depth(previous)
+      depth = scale.depth(previous) + fall * steps_to_edge / (note.step - previous.step)
+      lines.push("{points}{plot_left + plot_width},{line_top(line) + depth} ")
+      points = "{plot_left},{line_top(line + 1) + depth} "
+    }
+
     (x, y) = scale.place(note)
     points += "{x},{y} "
+    previous = note
+  }
+
+  lines + [points]
+}
+
+fn card(entry: Entry, scale: Scale) -> Html {
+  ink = color(entry.room.urgency)
+  notes = entry.chime.notes()
+  var strokes = List<Html>()
+  for line, points in trails(notes, scale) {
+    // Without a rule between lines, a later note could be taken for a lower one.
+    if line > 0 {
+      y = line_top(line) - line_gap / 2
+      strokes.push(
+        "<line x1='0' y1='{y}' x2='{card_width}' y2='{y}' stroke='#ddd5c6' stroke-dasharray='4'/>"
+      )
+    }
+
+    strokes.push("""
+      <polyline points="{points}" fill="none" stroke="{ink}" stroke-width="2" opacity=".4"/>
+      """)
+  }
+
+  // Dots overlap a little on the tightest scales, so the names are painted after all of them.
+  var dots = List<Html>(), note_names = List<Html>()
+  for note in notes {
+    (x, y) = scale.place(note)
     dots.push("""
       <circle cx="{x}" cy="{y}" r="11" fill="{ink}"/>
+      """)
+    note_names.push("""
       <text x="{x}" y="{y + 3}" font-size="9" text-anchor="middle" fill="#fff">{pitch.name(note.pitch)}</text>
       """)
   }
 
   name_size = 17.0 * min(1.0, F64(roomy_name_chars) / F64(unicode.grapheme_count(entry.room.name)))
   """
-    <rect width="{card_width}" height="{card_height}" rx="8" fill="#fff" stroke="#ddd5c6"/>
+    <rect width="{card_width}" height="{scale.card_height(entry.chime)}" rx="8" fill="#fff" stroke="#ddd5c6"/>
     <text x="16" y="28" font-size="{name_size.to_fixed(1)}" fill="#2b2620">{entry.room.name}</text>
     <text x="{card_width - 16}" y="28" font-size="12" text-anchor="end" fill="{ink}">{entry.room.urgency.name}</text>
-    <polyline points="{points}" fill="none" stroke="{ink}" stroke-width="2" opacity=".4"/>
+    {strokes}
     {dots}
+    {note_names}
     """
 }

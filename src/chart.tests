@@ -32,6 +32,12 @@ test "a long doorbell leaves every note's name readable" {
   expect cards[3].circles.map(circle => circle.x) == [28, 165, 233, 302]
 }
 
+test "a chime of 15 steps takes a second line, and its gap carries over" {
+  hall = view(chart_of("room Hall: calm, G5{" -".repeat(14)} C5")).cards[0]
+  expect hall.strokes == [[(28, 56), (302, 128)], [(28, 266), (96, 284)]]
+  expect hall.area.height == 308
+}
+
 test "quick notes are readable on the tightest shared scale" {
   rooms = "room Hall: calm, C5{" -".repeat(13)} G5\nroom Loft: urgent, C#5 C#5 C#5"
   loft = view(chart_of(rooms)).cards[1]

@@ -55,7 +55,9 @@ pub fn Card.distances(self) -> List<Int> {
   for stroke in @strokes {
     for index, point in stroke {
       if index > 0 { traveled += point.0 - stroke[index - 1].0 }
-      if @circles.get(found.size) is some(next) and point == (next.x, next.y) { found.push(traveled) }
+      if @circles.get(found.size) is some(next) and point == (next.x, next.y) {
+        found.push(traveled)
+      }
     }
   }
 
