@@ -130,3 +130,24 @@ test "a chime's gaps are in proportion, to within a pixel" (sketches: Sketches) 
     }
   }
 }
+
+// The widths here are multiples of the font's size, and were measured in a wide font, DejaVu Sans.
+const width_of_normal = 3.504
+
+// The space that's left between a name of that width and the word "normal".
+fn clearance(name: Str, width: F64) -> F64 {
+  [title, urgency] = view(chart_of("room {name}: normal, C5")).cards[0].headings
+    else panic("a card has two headings")
+  F64(urgency.x) - urgency.size * width_of_normal - (F64(title.x) + title.size * width)
+}
+
+test "a wide name stays clear of the urgency" {
+  (name, width) = each(("MEADOW WING MORNING ROOM", 16.528), ("WWWWWWWWWWWWWWWWWWWWWWWW", 23.736))
+  expect clearance(name, width) >= 4.0
+}
+
+test "a short name has the full size" {
+  name = each("Snug", "Conference room", "桜の間", "\u{301}")
+  heading = "<text x=\"16\" y=\"28\" font-size=\"17.0\" fill=\"#2b2620\">{name}</text>"
+  expect chart_of("room {name}: calm, C5").contains(heading)
+}
