@@ -151,3 +151,32 @@ test "a short name has the full size" {
   heading = "<text x=\"16\" y=\"28\" font-size=\"17.0\" fill=\"#2b2620\">{name}</text>"
   expect chart_of("room {name}: calm, C5").contains(heading)
 }
+
+table Glyph | text: Str  | width: F64 {
+  capital   | "O"        | 0.788
+  widest    | "W"        | 0.989
+  small     | "b"        | 0.635
+  thin      | "i"        | 0.278
+  small_m   | "m"        | 0.975
+  small_w   | "w"        | 0.818
+  digit     | "0"        | 0.637
+  spaced    | "b b"      | 1.588
+  accented  | "e\u{301}" | 0.616
+  ligature  | "Œ"        | 1.07
+  cyrillic  | "Щ"        | 1.094
+  ideograph | "桜"       | 1.0
+  emoji     | "🔔"       | 1.248
+}
+
+type RunLength = Int where 1 <= it <= 60
+type Runs = List<(Glyph, RunLength)> where 1 <= it.size <= 4
+
+test "any name is shown whole, and clear of the urgency" (runs: Runs) {
+  name = runs.map(((glyph, count)) => glyph.text.repeat(count)).join("")
+  expect clearance(name, runs.sum(((glyph, count)) => glyph.width * F64(count))) >= 4.0
+
+  // It doesn't get there by being cut short, or by vanishing.
+  title = view(chart_of("room {name}: normal, C5")).cards[0].headings[0]
+  expect title.text == name
+  expect title.size == 17.0 or title.size * F64(name.char_count()) >= 90.0
+}
