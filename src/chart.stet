@@ -26,8 +26,10 @@ const most_shared_steps = 14
 // A longer chime has this many steps to a line, which keeps its dots from touching.
 const wrapped_steps = 12
 
-// A longer name is squeezed to fit its card.
-const roomy_name_chars = 24
+// The room for a name, which stops short of the widest urgency.
+const name_width = 250.0
+const full_name_size = 17.0
+const narrow_letters = ascii_set("abcdefghijklnopqrstuvxyz0123456789 ")
 
 table color(urgency: Urgency) -> Str {
   :urgent => "#b3362b"
@@ -123,6 +125,16 @@ fn trails(notes: [Note], scale: Scale) -> List<Text> {
   lines + [points]
 }
 
+// The viewer chooses the font, so this allows for a wide one. An em is the font's size.
+fn name_size(name: Str) -> F64 {
+  narrow = name.bytes.count(byte => narrow_letters.has(byte))
+  ems = 0.65 * F64(narrow) + 1.1 * F64(unicode.display_width(name) - narrow)
+  if ems * full_name_size <= name_width { return full_name_size }
+
+  // The size is written in tenths, and mustn't be rounded up.
+  (10.0 * name_width / ems).floor() / 10.0
+}
+
 fn card(entry: Entry, scale: Scale) -> Html {
   ink = color(entry.room.urgency)
   notes = entry.chime.notes()
@@ -153,10 +165,9 @@ fn card(entry: Entry, scale: Scale) -> Html {
       """)
   }
 
-  name_size = 17.0 * min(1.0, F64(roomy_name_chars) / F64(unicode.grapheme_count(entry.room.name)))
   """
     <rect width="{card_width}" height="{scale.card_height(entry.chime)}" rx="8" fill="#fff" stroke="#ddd5c6"/>
-    <text x="16" y="28" font-size="{name_size.to_fixed(1)}" fill="#2b2620">{entry.room.name}</text>
+    <text x="16" y="28" font-size="{name_size(entry.room.name).to_fixed(1)}" fill="#2b2620">{entry.room.name}</text>
     <text x="{card_width - 16}" y="28" font-size="12" text-anchor="end" fill="{ink}">{entry.room.urgency.name}</text>
     {strokes}
     {dots}
