@@ -177,6 +177,43 @@ test "a plan that's wrong or missing is reported" with scenarios {
   })
 }
 
+test "a room that's typed twice is refused, and nothing is saved" with scenarios {
+  (first, again) = each(
+    ("Blue room", "Blue  room"),
+    ("Blue\u{a0}room", "blue room"),
+    ("Blue room", "Blue \u{200b} ro\u{ad}om \u{2060}"),
+  )
+
+  text = "bells: C5\nroom {first}: normal, E5 - C5\nroom Snug: calm\nroom {again}: urgent"
+  with_plan(text, () => {
+    stderr = "chimes: inn:4: there's already a room named \"{again}\"\n"
+    expect run_command("inn -o set") == CommandResult { exit_code: 2, stderr }
+    expect read_file_bytes("set/rooms/01-blue-room.wav") is none
+  })
+}
+
+test "a room whose name shows nothing is refused" with scenarios {
+  name = each("\u{200b}", "\u{feff} \u{ad}", "\u{a0}", "")
+  with_plan("bells: C5\nroom Snug: normal\nroom {name}: calm", () => {
+    stderr = "chimes: inn:3: a room needs a name\n"
+    expect run_command("inn -o set") == CommandResult { exit_code: 2, stderr }
+    expect read_file_bytes("set/rooms/01-snug.wav") is none
+  })
+}
+
+test "a space still tells two rooms apart, and names stay as they were typed" with scenarios {
+  stdout = """
+    Room        Urgency  Status  Chime               Most like   Difference
+    Blue  room  normal   new     G5 - D5 E5 - C5     Blueroom    6 (rhythm 3, shape 3)
+    Blueroom    calm     new     E5 - - C5 - - - G5  Blue  room  6 (rhythm 3, shape 3)
+
+    """
+  with_plan("bells: C5 D5 E5 G5\nroom Blue  room: normal\nroom Blueroom: calm", () => {
+    expect run_command("inn -o set") == CommandResult { stdout }
+    expect read_file("set/plan.txt")?.contains("room Blue  room: normal, ") == true
+  })
+}
+
 fn heard_in(path: Str, step_ms: Int = 180) -> Text {
   listening.transcribe(read_file_bytes(path) else panic("{path} wasn't saved"), step_ms)
 }
