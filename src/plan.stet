@@ -27,9 +27,32 @@ pub type Plan {
   pub readonly rooms: List<Room>,
 }
   claim is_numbered(@rooms)
+  claim have_own_names(@rooms)
 
 pub spec fn is_numbered(rooms: [Room]) -> Bool {
   every index, room in rooms { room.number == index + 1 }
+}
+
+spec fn have_own_names(rooms: [Room]) -> Bool {
+  every j, room in rooms {
+    not name_key(room.name).is_empty()
+      and every i in 0..j { name_key(rooms[i].name) != name_key(room.name) }
+  }
+}
+
+// Two names are the same if their keys are. Invisible characters go first, since one could split a
+// run of spaces, or a letter from its accent.
+fn name_key(name: Str) -> Text {
+  var visible = ""
+  for c in name.chars {
+    if not is_invisible(c) { visible.push_char(c) }
+  }
+
+  unicode.name_key(unicode.words(visible).join(" "))
+}
+
+fn is_invisible(c: Char) -> Bool {
+  c is '\u{ad}' | '\u{200b}' | '\u{200c}' | '\u{200d}' | '\u{2060}' | '\u{feff}'
 }
 
 // `line` is none if the mistake is something that the whole plan lacks.

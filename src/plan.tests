@@ -112,6 +112,86 @@ test "a name may have a colon, or an urgency" {
   expect parse("bells: C5\nroom {name}: normal").rooms[0].name == name
 }
 
+table Space       | text: Str {
+  plain           | " "
+  no_break        | "\u{a0}"
+  figure          | "\u{2007}"
+  thin            | "\u{2009}"
+  narrow_no_break | "\u{202f}"
+  ideographic     | "\u{3000}"
+}
+
+table Invisible    | text: Str {
+  soft_hyphen      | "\u{ad}"
+  zero_width_space | "\u{200b}"
+  non_joiner       | "\u{200c}"
+  joiner           | "\u{200d}"
+  word_joiner      | "\u{2060}"
+  byte_order_mark  | "\u{feff}"
+}
+
+// What a reader sees. There are only a few, so that two rooms often have the same one.
+table Reading | text: Str {
+  nothing     | ""
+  two_words   | "a é"
+  one_word    | "aé"
+  no_accent   | "a e"
+}
+
+// How a character was typed, and what slipped in after it.
+data Typing {
+  is_upper: Bool,
+  is_split: Bool,
+  space: Space,
+  more_spaces: List<Space>,
+  invisible: Invisible?,
+}
+
+fn typed(reading: Reading, typings: [Typing; 5], is_padded: Bool) -> Text {
+  var name = ""
+  padding = if is_padded { " " } else { "" }
+  for index, c in "{padding}{reading.text}{padding}".char_list() {
+    typing = typings[index]
+    var keys = "{c}"
+    if c == ' ' {
+      keys = typing.space.text + typing.more_spaces.map(space => space.text).join("")
+    }
+
+    if typing.is_upper { keys = unicode.upper(keys) }
+    if typing.is_split { keys = unicode.nfd(keys) }
+    for key in keys.chars { name += "{key}{typing.invisible?.text else ""}" }
+  }
+
+  name
+}
+
+test "a room is refused just if its name reads as nothing, or as an earlier one" (
+  rooms: List<(Reading, [Typing; 5], Bool)>,
+) {
+  var text = "bells: C5", readings = List<Reading>(), names = List<Text>()
+  for (reading, typings, is_padded) in rooms {
+    name = typed(reading, typings, is_padded)
+    longer = "{text}\nroom {name}: calm"
+    var refusal: Mistake? = none
+    if reading is :nothing {
+      refusal = Mistake { line: names.size + 2, message: "a room needs a name" }
+    } else if readings.has(reading) {
+      message = "there's already a room named \"{unicode.trim(name)}\""
+      refusal = Mistake { line: names.size + 2, message }
+    }
+
+    plan = parse(longer) catch e {
+      expect e == refusal
+      continue
+    }
+
+    text = longer
+    readings.push(reading)
+    names.push(unicode.trim(name))
+    expect refusal is none and plan.rooms.map(room => room.name) == names
+  }
+}
+
 test "a setting can't be given twice" {
   line = each("bells: C5", "step: 100", "minimum difference: 2")
   expect parse("{line}\n{line}") fails Mistake { line: some(2), .. }
