@@ -19,6 +19,7 @@ None.
 8. Each WAV plays the chime that it's meant to, and the answer key says what the quiz plays.
 9. The saved plan gives each room its own chime.
 10. Every note of every chime is drawn on its own room's card, and no note covers another's name.
+11. Every room has a name, and no two have the same one, compared as README.md says.
 
 ## Other rules
 
@@ -36,7 +37,7 @@ None.
 - A bell that's struck while it still rings always gets louder.
 - A pitch is written back in one spelling, so G#5 becomes Ab5. Waits after the last note are dropped.
 - A bell that's a whole chime by itself is kept out of new chimes, since they would imitate it.
-- Two rooms can't have names that differ only in case.
+- A tab inside a room's name is refused, like any other control character.
 - A room's name may have a colon, but not one that's followed by urgent, normal or calm. A comment
   needs a line of its own, and a line ends with LF or CR LF.
 - A new chime's last note is struck within 14 steps of its first. Its urgency sets its pace:

@@ -69,6 +69,8 @@ type Draft {
   name_keys: Set<Text> = Set(),
 }
   claim is_numbered(@rooms)
+  claim have_own_names(@rooms)
+  claim every room in @rooms { @name_keys.has(name_key(room.name)) }
 
 pub fn parse(text: Str) -> Plan {
   spec written = text.trim_prefix("\u{feff}").lines()
@@ -149,9 +151,9 @@ fn Draft.read_line(edit self, line: Str) {
     "step" if @step_ms is none => @step_ms = parse_step(value)
     "bells" | "minimum difference" | "step" => fail BadLine { message: "\"{key}\" is given twice" }
     else => {
-      (word, some(name)) = key.cut(' ') else fail unknown_line()
+      (word, name) = key.cut(' ')
       if word.lower_ascii() != "room" { fail unknown_line() }
-      @add_room(unicode.trim(name), value)
+      @add_room(unicode.trim(name else fail no_name()), value)
     }
   }
 }
@@ -159,6 +161,8 @@ fn Draft.read_line(edit self, line: Str) {
 fn unknown_line() -> BadLine {
   BadLine { message: `expected "room NAME:", "bells:", "minimum difference:" or "step:"` }
 }
+
+fn no_name() -> BadLine { BadLine { message: "a room needs a name" } }
 
 fn not_a_pitch(word: Str) -> BadLine {
   BadLine { message: "\"{word}\" isn't a pitch, such as C5, F#4 or Bb5" }
@@ -212,7 +216,9 @@ fn Draft.add_room(edit self, name: Str, value: Str) {
     fail BadLine { message: "there's a colon after the urgency: start a new line for what follows" }
   }
 
-  if not @name_keys.add(unicode.name_key(name)) {
+  key = name_key(name)
+  if key.is_empty() { fail no_name() }
+  if not @name_keys.add(key) {
     fail BadLine { message: "there's already a room named \"{name}\"" }
   }
 

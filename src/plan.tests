@@ -29,7 +29,7 @@ test "a file from Windows is read, and the settings have defaults" {
 
 table BadInput | line: Str                 | says: Str {
   no_colon     | "room Bar"                | "expected \"room NAME:\""
-  no_name      | "room : calm"             | "expected \"room NAME:\""
+  no_name      | "room : calm"             | "a room needs a name"
   unknown_key  | "bell tower: calm"        | "expected \"room NAME:\""
   same_name    | "room CAFÉ: calm"         | "already a room named \"CAFÉ\""
   escape       | "room a\u{1b}b: calm"     | "control character"
