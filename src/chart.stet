@@ -1,5 +1,7 @@
 // An SVG chart to learn the chimes from. Each room has a card, on which time runs to the right and
 // pitch runs upward. A long chime runs over several lines, on a taller card.
+part proofs/chart
+
 import markup
 import unicode
 import ./board { Entry }
@@ -43,7 +45,19 @@ data Scale { steps: Int, highest: Int, semitones: Int }
 fn last_step(tune: Chime) -> Int { tune.steps.size - 1 }
 fn is_long(tune: Chime) -> Bool { last_step(tune) > most_shared_steps }
 
+// There are 120 pitches, and no list has more than 1 << 48 items.
+spec fn Scale.has_room_for(self, note: Note) -> Bool {
+  1 <= @steps <= most_shared_steps
+    and 1 <= @semitones < 120
+    and 0 <= note.step < 1 << 48
+    and 0 <= @highest - note.pitch <= @semitones
+}
+
 fn shared_scale(entries: [Entry]) -> Scale {
+  claim every entry in entries {
+    every note in entry.chime.notes() { result.has_room_for(note) }
+  }
+
   notes = entries.flat_map(entry => entry.chime.notes())
   pitches = notes.map(note => Int(note.pitch))
   (some(lowest), some(highest)) = (pitches.min(), pitches.max()) else panic("a chime has notes")
@@ -75,6 +89,32 @@ fn Scale.place(self, note: Note) -> (Int, Int) {
 
 fn Scale.card_height(self, tune: Chime) -> Int {
   one_line_card_height + @line_of(last_step(tune)) * line_height
+}
+
+// The whole dot is on the card, below its headings.
+spec fn is_on_card(place: (Int, Int), height: Int) -> Bool {
+  11 <= place.0 <= card_width - 11 and 44 <= place.1 <= height - 11
+}
+
+// A note's name is up to 19 wide, and its dot is 22 tall.
+spec fn is_clear_of(earlier: (Int, Int), later: (Int, Int)) -> Bool {
+  later.0 - earlier.0 >= 19 or later.1 - earlier.1 >= 22
+}
+
+fn Scale.places(self, tune: Chime) -> List<(Int, Int)> {
+  spec notes = tune.notes()
+  proved require every note in notes { @has_room_for(note) }
+
+  // Each note has a place of its own on the card.
+  claim result.size == notes.size
+  claim every place in result { is_on_card(place, @card_height(tune)) }
+  claim every j in 0..result.size {
+    every i in 0..j { is_clear_of(result[i], result[j]) }
+  } by {
+    later_note_is_clear(self, notes[i], notes[j])
+  }
+
+  tune.notes().map(note => @place(note))
 }
 
 pub fn svg(entries: [Entry]) -> Text {
@@ -136,6 +176,8 @@ fn name_size(name: Str) -> F64 {
 }
 
 fn card(entry: Entry, scale: Scale) -> Html {
+  proved require every note in entry.chime.notes() { scale.has_room_for(note) }
+
   ink = color(entry.room.urgency)
   notes = entry.chime.notes()
   var strokes = List<Html>()
@@ -155,13 +197,12 @@ fn card(entry: Entry, scale: Scale) -> Html {
 
   // Dots overlap a little on the tightest scales, so the names are painted after all of them.
   var dots = List<Html>(), note_names = List<Html>()
-  for note in notes {
-    (x, y) = scale.place(note)
+  for index, (x, y) in scale.places(entry.chime) {
     dots.push("""
       <circle cx="{x}" cy="{y}" r="11" fill="{ink}"/>
       """)
     note_names.push("""
-      <text x="{x}" y="{y + 3}" font-size="9" text-anchor="middle" fill="#fff">{pitch.name(note.pitch)}</text>
+      <text x="{x}" y="{y + 3}" font-size="9" text-anchor="middle" fill="#fff">{pitch.name(notes[index].pitch)}</text>
       """)
   }
 
