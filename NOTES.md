@@ -6,9 +6,12 @@ None.
 
 ## Rules that must always hold
 
-1. A chime that's already in use stays note for note as it was.
-2. No chime is the beginning of another.
-3. Every new chime differs from all the rest by at least the minimum that I chose.
+1. A chime that's already in use stays note for note as it was, unless I name its room with
+   `--replace`.
+2. No chime that rings is the beginning of another.
+3. Every new chime differs from all the rest by at least the minimum that I chose. It differs that
+   much from each retired chime too, and neither is the beginning of the other, however many times
+   the plan is saved and reused.
 4. No two calls imitate a new chime, and no new chime supplies a missing note to an imitation of
    another room.
 5. A tune is refused only if it would break one of those rules. It's refused for an overlap only if
@@ -17,9 +20,10 @@ None.
    candidate has been refused.
 7. A new chime uses only the bells that I have, and suits its room's urgency.
 8. Each WAV plays the chime that it's meant to, and the answer key says what the quiz plays.
-9. The saved plan gives each room its own chime.
+9. The saved plan gives each room its own chime, and keeps every retired one.
 10. Every note of every chime is drawn on its own room's card, and no note covers another's name.
 11. Every room has a name, and no two have the same one, compared as README.md says.
+12. When a quiz is marked, each call is counted exactly once for each listener, as right or missed.
 
 ## Other rules
 
@@ -55,3 +59,17 @@ None.
 - The report's count of tunes tried includes those that other rooms took, and its reasons don't.
 - When some rooms are left out, the others' files are still saved.
 - If saving fails partway, the folder has no report.txt, and has to be emptied before it's used again.
+- A tune is tallied under the first reason that applies, for a chime that rings or a retired one:
+  sharing a beginning, then being too alike, then an overlap.
+- A retired chime only rules tunes out. It doesn't affect which of the others is preferred.
+- The saved plan lists the plan's own retired chimes, and then those just retired, in room order. A
+  tune is listed once, but the same tune in another key is listed too.
+- A key's heading is optional, and its questions may have any numbers, in any order. A question in
+  the key that names no room is refused.
+- Keys and sheets end their lines as a plan does, and a comment needs a line of its own there too.
+- Listeners' names are compared as rooms' are, across all the files, and can't have a control
+  character. Each file has to name a listener before its first answer.
+- Marking needs only the names from the plan, so a room needn't have a chime there. It ignores
+  `--seed`, and prints its counts without commas.
+- Each box on the quiz's page is for one room. The page won't save without a listener's name, but it
+  saves a misspelled room as it was typed, and marking then refuses that line.
