@@ -1,5 +1,5 @@
-// The innkeeper's plan: her bells, her rooms and the chimes that they already have. README.md
-// describes the file.
+// The innkeeper's plan: her bells, her rooms, the chimes that they already have and those that she
+// has retired. README.md describes the file.
 part plan_meaning
 
 import unicode
@@ -25,6 +25,7 @@ pub type Plan {
   pub readonly minimum: Minimum,
   pub readonly step_ms: StepMs,
   pub readonly rooms: List<Room>,
+  pub readonly retired: List<Chime>,
 }
   claim is_numbered(@rooms)
   claim have_own_names(@rooms)
@@ -66,6 +67,7 @@ type Draft {
   minimum: Minimum? = none,
   step_ms: StepMs? = none,
   rooms: List<Room> = [],
+  retired: List<Chime> = [],
   name_keys: Set<Text> = Set(),
 }
   claim is_numbered(@rooms)
@@ -75,6 +77,7 @@ type Draft {
 pub fn parse(text: Str) -> Plan {
   spec written = text.trim_prefix("\u{feff}").lines()
   claim if succeeds { has_rooms(written, result.rooms) }
+  claim if succeeds { has_retired(written, result.retired) }
   claim if succeeds { has_bells(written, result.bells) }
   claim if succeeds { has_minimum(written, result.minimum) }
 
@@ -82,6 +85,7 @@ pub fn parse(text: Str) -> Plan {
   lines = text.trim_prefix("\u{feff}").lines()
   for index, padded in lines {
     invariant has_rooms(lines[..index], draft.rooms)
+    invariant has_retired(lines[..index], draft.retired)
     invariant if draft.bells is some(bells) {
       has_bells(lines[..index], bells)
     } else {
@@ -111,6 +115,7 @@ pub fn parse(text: Str) -> Plan {
     minimum: draft.minimum else default_minimum,
     step_ms: draft.step_ms else default_step_ms,
     rooms: draft.rooms,
+    retired: draft.retired,
   }
 }
 
@@ -126,6 +131,14 @@ fn Draft.read_line(edit self, line: Str) {
   }
 
   claim if succeeds and not is_room_line(line) { @rooms == old @rooms }
+  claim if succeeds {
+    if setting_in(line, "retired") is not none {
+      @retired.last() is some(tune) and @retired == old @retired + [tune] and retires(line, tune)
+    } else {
+      @retired == old @retired
+    }
+  }
+
   claim if succeeds {
     if setting_in(line, "bells") is some(value) {
       old @bells is none and @bells is some(bells) and lists_bells(value, bells)
@@ -150,6 +163,7 @@ fn Draft.read_line(edit self, line: Str) {
     "minimum difference" if @minimum is none => @minimum = parse_minimum(value)
     "step" if @step_ms is none => @step_ms = parse_step(value)
     "bells" | "minimum difference" | "step" => fail BadLine { message: "\"{key}\" is given twice" }
+    "retired" => @retired.push(parse_chime(value, after: "colon"))
     else => {
       (word, name) = key.cut(' ')
       if word.lower_ascii() != "room" { fail unknown_line() }
@@ -227,7 +241,7 @@ fn Draft.add_room(edit self, name: Str, value: Str) {
     else fail BadLine { message: "expected urgent, normal or calm, with a comma before any chime" }
 
   var in_use: Chime? = none
-  if notation is some(written) { in_use = parse_chime(written) }
+  if notation is some(written) { in_use = parse_chime(written, after: "comma") }
   @rooms.push(Room { number: @rooms.size + 1, name, urgency, in_use })
 }
 
@@ -238,11 +252,12 @@ fn starts_with_urgency(text: Str) -> Bool {
   Urgency.from_name(words[..words.bytes.skip(0, letters)]) is not none
 }
 
-fn parse_chime(notation: Str) -> Chime {
+// `after` is the name of the mark that comes before the chime on its line.
+fn parse_chime(notation: Str, after: Str) -> Chime {
   chime.parse(notation) catch e {
     fail match e {
       :not_a_pitch(word) => not_a_pitch(word)
-      :no_notes => BadLine { message: "expected a chime after the comma, such as E5 - C5" }
+      :no_notes => BadLine { message: "expected a chime after the {after}, such as E5 - C5" }
       :starts_with_wait => BadLine { message: "a chime has to begin with a note" }
     }
   }
@@ -253,11 +268,22 @@ pub fn Plan.put_in_use(edit self, number: Int, in_use: Chime) { @rooms[number - 
 // Writes the plan in the form that `parse` reads.
 pub fn Plan.written(self) -> Text {
   claim every room in @rooms { result.contains(room.line()) }
+  claim every tune in @retired { result.contains(retired_line(tune)) }
 
   var text = "bells: {@bells.map(bell => pitch.name(bell)).join(" ")}\n"
   text += "minimum difference: {@minimum}\nstep: {@step_ms} ms\n\n"
   for room in @rooms { text += room.line() }
+  for tune in Set.of(@retired).keys() { text += retired_line(tune) }
   text
+}
+
+fn retired_line(tune: Chime) -> Text {
+  spec start = "retired: "
+  claim result.starts_with(start)
+    and result.ends_with("\n")
+    and tune.is_written_as(result.bytes[start.size..result.size - 1])
+
+  "retired: {tune.notation()}\n"
 }
 
 fn Room.line(self) -> Text {

@@ -19,6 +19,7 @@ test "a whole plan is read" {
       Room { number: 1, name: "Kitchen", urgency: :urgent, in_use: none },
       Room { number: 2, name: "#4: the attic", urgency: :calm, in_use: attic },
     ],
+    retired: [],
   }
 }
 
@@ -38,6 +39,9 @@ table BadInput | line: Str                 | says: Str {
   empty_chime  | "room Bar: calm,"         | "expected a chime"
   leading_wait | "room Bar: calm, - C5"    | "begin with a note"
   bad_note     | "room Bar: calm, C5 H5"   | "\"H5\" isn't a pitch"
+  none_retired | "retired:"                | "expected a chime after the colon"
+  retired_wait | "retired: - C5"           | "begin with a note"
+  retired_note | "retired: C5 H5"          | "\"H5\" isn't a pitch"
   bad_bell     | "bells: C5, D5"           | "\"C5,\" isn't a pitch"
   no_bells     | "bells:"                  | "at least one bell"
   zero_minimum | "minimum difference: 0"   | "1 or more"
@@ -61,6 +65,8 @@ test "a room that would be lost in another line is refused" {
     "room Door: normal, E5 - C5  # was: urgent",
     "room Door: normal, E5 - C5 room Bar: urgent",
     "room Door: normal room Bar: urgent",
+    "room Door: normal, E5 - C5 retired: G5",
+    "retired: G5 room Bar: urgent",
     "# Downstairs\rroom Door: normal, E5 - C5",
   )
 
@@ -216,4 +222,35 @@ test "a plan reads back with any name and chime" (name: Text, urgency: Urgency, 
   var plan = parse("bells: C5\nstep: 90\nroom {name}: {urgency.name}") catch _ { return }
   plan.rooms[0].in_use = in_use
   expect parse(plan.written()) == plan
+}
+
+test "retired chimes may be anywhere, and are written after the rooms, each tune once" {
+  text = """
+    retired: G#5 - C5 -
+    bells: C5
+    room retired: calm, E5
+     Retired : E5
+    room Snug: calm
+    retired: Ab5 - C5
+    retired: A5 - C#5
+    """
+  expect parse(text).written() == """
+    bells: C5
+    minimum difference: 4
+    step: 180 ms
+
+    room retired: calm, E5
+    room Snug: calm
+    retired: Ab5 - C5
+    retired: E5
+    retired: A5 - C#5
+
+    """
+}
+
+test "a plan reads back with any retired chimes" (retired: List<Chime>) {
+  var plan = parse("bells: C5\nroom Snug: calm"), once = List<Chime>()
+  plan.retired = retired + retired
+  for tune in retired { once.push_unique(tune) }
+  expect parse(plan.written()) == Plan { ..plan, retired: once }
 }

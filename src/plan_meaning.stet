@@ -8,6 +8,18 @@ spec fn has_rooms(lines: [Str], rooms: [Room]) -> Bool {
     and every i, room in rooms { describes(unicode.trim(room_lines[i]), room) }
 }
 
+// There's a retired chime for each line that gives one, in the same order.
+spec fn has_retired(lines: [Str], retired: [Chime]) -> Bool {
+  retired_lines = lines.filter(line => setting_in(unicode.trim(line), "retired") is not none)
+  retired.size == retired_lines.size
+    and every i, tune in retired { retires(unicode.trim(retired_lines[i]), tune) }
+}
+
+spec fn retires(line: Str, tune: Chime) -> Bool {
+  opaque
+  setting_in(line, "retired") is some(value) and tune.is_written_as(value)
+}
+
 spec fn has_bells(lines: [Str], bells: [Pitch]) -> Bool {
   not lacks(lines, "bells") and every line in lines {
     if setting_in(unicode.trim(line), "bells") is some(value) { lists_bells(value, bells) }
