@@ -9,8 +9,12 @@ pub data Entry { room: Room, chime: Chime }
 
 pub fn Entry.is_new(self) -> Bool { @room.in_use is none }
 
-// The chimes in use come first.
-pub type Board { pub readonly minimum: Minimum, pub readonly entries: List<Entry> }
+// The chimes in use come first. A retired chime has no entry, since it no longer rings.
+pub type Board {
+  pub readonly minimum: Minimum,
+  pub readonly entries: List<Entry>,
+  pub readonly retired: List<Chime>,
+}
   // A chime in use stays note for note as it was.
   claim every entry in @entries { entry.is_new() or entry.room.in_use == entry.chime }
 
@@ -23,6 +27,17 @@ pub type Board { pub readonly minimum: Minimum, pub readonly entries: List<Entry
   claim every i, a in @entries {
     every j, b in @entries {
       if i != j and a.is_new() { difference.of_chimes(a.chime, b.chime) >= @minimum }
+    }
+  }
+
+  // No new chime could be taken for a retired one, which staff still remember.
+  claim every entry in @entries {
+    every remembered in @retired {
+      if entry.is_new() {
+        difference.of_chimes(entry.chime, remembered) >= @minimum
+          and not entry.chime.steps.is_prefix_of(remembered.steps)
+          and not remembered.steps.is_prefix_of(entry.chime.steps)
+      }
     }
   }
 
@@ -66,8 +81,8 @@ pub spec fn is_real_clash(rooms: [Room], clash: Clash) -> Bool {
 }
 
 // Starts a board with the chimes that these rooms already have.
-pub fn Board.new(rooms: [Room], minimum: Minimum) -> Board {
-  claim if succeeds { result.minimum == minimum }
+pub fn Board.new(rooms: [Room], minimum: Minimum, retired: [Chime] = []) -> Board {
+  claim if succeeds { result.minimum == minimum and result.retired == retired }
   claim if succeeds {
     result.entries.map(entry => entry.room) == rooms.filter(room => room.in_use is not none)
   }
@@ -95,19 +110,22 @@ pub fn Board.new(rooms: [Room], minimum: Minimum) -> Board {
     entries.push(Entry { room, chime: in_use })
   }
 
-  Board { minimum, entries }
+  Board { minimum, entries, retired }
 }
 
 // The tune isn't the beginning of any chime, and none is the beginning of it.
-spec fn begins_apart(entries: [Entry], tune: Chime) -> Bool {
-  every other in entries {
-    not tune.steps.is_prefix_of(other.chime.steps)
-      and not other.chime.steps.is_prefix_of(tune.steps)
-  }
+spec fn begins_apart(entries: [Entry], retired: [Chime], tune: Chime) -> Bool {
+  every other in entries { neither_begins(tune, other.chime) }
+    and every other in retired { neither_begins(tune, other) }
 }
 
-spec fn meets_minimum(entries: [Entry], tune: Chime, minimum: Int) -> Bool {
+spec fn neither_begins(a: Chime, b: Chime) -> Bool {
+  not a.steps.is_prefix_of(b.steps) and not b.steps.is_prefix_of(a.steps)
+}
+
+spec fn meets_minimum(entries: [Entry], retired: [Chime], tune: Chime, minimum: Int) -> Bool {
   every other in entries { difference.of_chimes(tune, other.chime) >= minimum }
+    and every other in retired { difference.of_chimes(tune, other) >= minimum }
 }
 
 // No two calls imitate the tune, and none of its notes is needed to imitate another room.
@@ -124,59 +142,65 @@ spec fn is_blameless(entries: [Entry], tune: Chime) -> Bool {
 }
 
 // The tune could join these chimes without breaking any rule.
-pub spec fn is_acceptable(entries: [Entry], tune: Chime, minimum: Int) -> Bool {
+pub spec fn is_acceptable(entries: [Entry], retired: [Chime], tune: Chime, minimum: Int) -> Bool {
   opaque
-  begins_apart(entries, tune)
-    and meets_minimum(entries, tune, minimum)
+  begins_apart(entries, retired, tune)
+    and meets_minimum(entries, retired, tune, minimum)
     and is_blameless(entries, tune)
 }
 
 // More chimes never make a tune acceptable, so one that's refused needn't be offered again.
-pub proof fn refusals_stand(earlier: [Entry], later: [Entry], minimum: Int) {
+pub proof fn refusals_stand(earlier: [Entry], later: [Entry], retired: [Chime], minimum: Int) {
   require earlier.is_prefix_of(later)
   claim every tune: Chime {
-    if is_acceptable(later, tune, minimum) { is_acceptable(earlier, tune, minimum) }
+    if is_acceptable(later, retired, tune, minimum) {
+      is_acceptable(earlier, retired, tune, minimum)
+    }
   }
 }
 
 // Gives the room this chime, or else returns the reason not to.
 pub fn Board.offer(edit self, room: Room, candidate: Chime) -> Objection? {
   require room.in_use is none
-  claim @minimum == old @minimum
+  claim @minimum == old @minimum and @retired == old @retired
   claim @entries
     == if result is none { old @entries + [Entry { room, chime: candidate }] } else { old @entries }
 
   // A tune is accepted whenever it can be, and the reason for a refusal is a true one.
-  claim (result is none) == is_acceptable(old @entries, candidate, @minimum)
-  claim if result == :beginning { not begins_apart(old @entries, candidate) }
-  claim if result == :too_close { not meets_minimum(old @entries, candidate, @minimum) }
+  claim (result is none) == is_acceptable(old @entries, @retired, candidate, @minimum)
+  claim if result == :beginning { not begins_apart(old @entries, @retired, candidate) }
+  claim if result == :too_close {
+    not meets_minimum(old @entries, @retired, candidate, @minimum)
+  }
 
   // Once it has been offered, no other room can have it.
-  claim not is_acceptable(@entries, candidate, @minimum)
+  claim not is_acceptable(@entries, @retired, candidate, @minimum)
 
   // A tune is never refused for an overlap that would be just as misleading without it.
   claim if result == :overlap { not is_blameless(old @entries, candidate) }
 
   proof overlap.imitations_are_inside_or_joint()
-  if shares_beginning(@entries, candidate) { return :beginning }
-  if is_too_close(@entries, candidate, @minimum) { return :too_close }
+  if shares_beginning(@entries, @retired, candidate) { return :beginning }
+  if is_too_close(@entries, @retired, candidate, @minimum) { return :too_close }
   if helps_imitate(@entries, candidate) or is_imitated(@entries, candidate) { return :overlap }
   @entries.push(Entry { room, chime: candidate })
   none
 }
 
-fn shares_beginning(entries: [Entry], candidate: Chime) -> Bool {
-  claim result != begins_apart(entries, candidate)
+fn shares_beginning(entries: [Entry], retired: [Chime], candidate: Chime) -> Bool {
+  claim result != begins_apart(entries, retired, candidate)
 
-  entries.any(other => {
-    other.chime.is_beginning_of(candidate) or candidate.is_beginning_of(other.chime)
-  })
+  entries.any(other => either_begins(candidate, other.chime))
+    or retired.any(other => either_begins(candidate, other))
 }
 
-fn is_too_close(entries: [Entry], candidate: Chime, minimum: Minimum) -> Bool {
-  claim result != meets_minimum(entries, candidate, minimum)
+fn either_begins(a: Chime, b: Chime) -> Bool { a.is_beginning_of(b) or b.is_beginning_of(a) }
+
+fn is_too_close(entries: [Entry], retired: [Chime], candidate: Chime, minimum: Minimum) -> Bool {
+  claim result != meets_minimum(entries, retired, candidate, minimum)
 
   entries.any(other => difference.between(candidate, other.chime) < minimum)
+    or retired.any(other => difference.between(candidate, other) < minimum)
 }
 
 fn imitate_jointly(target: Chime, a: Chime, b: Chime) -> Bool {

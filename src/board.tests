@@ -11,8 +11,13 @@ fn rooms_with(chimes: [Str]) -> List<Room> {
   rooms
 }
 
-fn objection_to(notation: Str, in_use: [Str], minimum: Minimum = 1) -> Objection? {
-  var board = Board(rooms_with(in_use), minimum)
+fn objection_to(
+  notation: Str,
+  in_use: [Str],
+  minimum: Minimum = 1,
+  retired: [Str] = [],
+) -> Objection? {
+  var board = Board(rooms_with(in_use), minimum, retired.map(tune => chime.parse(tune)))
   room = Room { number: in_use.size + 1, name: "new", urgency: :normal, in_use: none }
   objection = board.offer(room, chime.parse(notation))
   expect board.entries.size == in_use.size + Int(objection is none)
@@ -68,6 +73,29 @@ test "a new chime is blamed if it supplies a missing note at another timing" {
 
 test "a new chime is blamed if it completes the longer of the two" {
   expect objection_to("D5 F5 G5 B5", ["E5 - C5", "G5 - E5 - C5"]) == :overlap
+}
+
+test "a new chime can't begin a retired one, begin with one, or be too like one" {
+  retired = ["C5 D5 E5"]
+  expect objection_to(each("C5 D5", "C5 D5 E5", "C5 D5 E5 - G5"), [], 1, retired) == :beginning
+  expect objection_to("F5 G5 A5", [], 1, retired) == :too_close
+  expect objection_to("A5 - G5 A5", [], 4, retired) == :too_close
+  expect objection_to("A5 - G5 A5", [], 3, retired) is none
+}
+
+test "the reasons have the same precedence, whichever chime is retired" {
+  (begun, alike) = ("C5 D5", "F5 G5 A5")
+  expect objection_to("C5 D5 E5", [alike], retired: [begun]) == :beginning
+  expect objection_to("C5 D5 E5", [begun], retired: [alike]) == :beginning
+  expect objection_to("C5 D5 E5", ["D5"]) == :overlap
+  expect objection_to("C5 D5 E5", ["D5"], retired: [alike]) == :too_close
+}
+
+test "a retired chime plays no part in an overlap" {
+  (quick, low, high) = ("C5 E5 G5 A5", "C5 - G5 - - D5", "D5 - - E5 - A5")
+  expect objection_to(quick, [low], retired: [high]) is none
+  expect objection_to(low, [high], retired: [quick]) is none
+  expect objection_to(quick, [], retired: ["E5"]) is none
 }
 
 // Whether the tune is imitated, or is part of an imitation that isn't heard once it's silenced.

@@ -80,14 +80,19 @@ spec fn has_tried_all(
   if candidates.generate(left.room.urgency, plan.bells, per_rhythm, seed) returns tried {
     left.tally.tried == tried.tunes.size
       and left.tally.is_complete == tried.is_complete
-      and every tune in tried.tunes { not is_acceptable(board.entries, tune, plan.minimum) }
+      and every tune in tried.tunes {
+        not is_acceptable(board.entries, plan.retired, tune, plan.minimum)
+      }
   }
 }
 
 // `per_rhythm` limits the search. It's how many melodies to try in each rhythm.
 pub fn compose(plan: Plan, seed: Int, per_rhythm: Size) -> Composition {
   claim if fails clash { is_real_clash(plan.rooms, clash) }
-  claim if succeeds { result.board.minimum == plan.minimum }
+  claim if succeeds {
+    result.board.minimum == plan.minimum and result.board.retired == plan.retired
+  }
+
   claim if succeeds { accounts_for(result, plan.rooms) }
   claim if succeeds { new_chimes_fit(result.board.entries, plan.bells) }
 
@@ -109,7 +114,7 @@ pub fn compose(plan: Plan, seed: Int, per_rhythm: Size) -> Composition {
         if left.tally.is_complete
             and candidates.uses_only(tune, plan.bells)
             and candidates.suits(tune, left.room.urgency) {
-          not is_acceptable(result.board.entries, tune, plan.minimum)
+          not is_acceptable(result.board.entries, plan.retired, tune, plan.minimum)
         }
       }
     }
@@ -129,7 +134,10 @@ fn Composition.shortfall(self) -> List<Int> {
 // Within an attempt, a choice is never taken back.
 fn attempt(plan: Plan, aim: Aim, seed: Int, per_rhythm: Size) -> Composition {
   claim if fails clash { is_real_clash(plan.rooms, clash) }
-  claim if succeeds { result.board.minimum == plan.minimum }
+  claim if succeeds {
+    result.board.minimum == plan.minimum and result.board.retired == plan.retired
+  }
+
   claim if succeeds { accounts_for(result, plan.rooms) }
   claim if succeeds { new_chimes_fit(result.board.entries, plan.bells) }
 
@@ -141,9 +149,10 @@ fn attempt(plan: Plan, aim: Aim, seed: Int, per_rhythm: Size) -> Composition {
     every left in result.left_out { has_tried_all(left, result.board, plan, seed, per_rhythm) }
   }
 
-  var board = Board(plan.rooms, plan.minimum), left_out = List<LeftOut>()
+  var board = Board(plan.rooms, plan.minimum, plan.retired), left_out = List<LeftOut>()
   for done, urgency in Urgency.all {
-    invariant board.minimum == plan.minimum and new_chimes_fit(board.entries, plan.bells)
+    invariant board.minimum == plan.minimum and board.retired == plan.retired
+    invariant new_chimes_fit(board.entries, plan.bells)
     invariant every left in left_out { left.room.in_use is none }
     invariant every left in left_out { has_tried_all(left, board, plan, seed, per_rhythm) }
 
@@ -162,7 +171,8 @@ fn attempt(plan: Plan, aim: Aim, seed: Int, per_rhythm: Size) -> Composition {
     var pool = Pool(generated)
     spec (entries_before, left_before) = (board.entries, left_out)
     for at, room in rooms {
-      invariant board.minimum == plan.minimum and new_chimes_fit(board.entries, plan.bells)
+      invariant board.minimum == plan.minimum and board.retired == plan.retired
+      invariant new_chimes_fit(board.entries, plan.bells)
       invariant every left in left_out { left.room.in_use is none }
       invariant every left in left_out { has_tried_all(left, board, plan, seed, per_rhythm) }
 
@@ -177,7 +187,7 @@ fn attempt(plan: Plan, aim: Aim, seed: Int, per_rhythm: Size) -> Composition {
 
       spec earlier = board.entries
       is_placed = pool.place(room, aim, edit board)
-      proof refusals_stand(earlier, board.entries, plan.minimum)
+      proof refusals_stand(earlier, board.entries, plan.retired, plan.minimum)
       if not is_placed { left_out.push(LeftOut { room, tally: pool.tally }) }
     }
   }
@@ -205,7 +215,7 @@ spec fn Pool.is_waiting(self, tune: Chime) -> Bool {
 
 spec fn Pool.drops_only_refused(self, board: Board) -> Bool {
   every tune in @all {
-    @is_waiting(tune) or not is_acceptable(board.entries, tune, board.minimum)
+    @is_waiting(tune) or not is_acceptable(board.entries, board.retired, tune, board.minimum)
   }
 }
 
@@ -215,7 +225,9 @@ fn Pool.place(edit self, room: Room, aim: Aim, edit board: Board) -> Bool {
   proved require @drops_only_refused(board)
   claim @drops_only_refused(board) and (result or @waiting.is_empty())
   claim (old board.entries).is_prefix_of(board.entries)
-  claim board.minimum == old board.minimum and @all == old @all
+  claim board.minimum == old board.minimum
+    and board.retired == old board.retired
+    and @all == old @all
   claim @tally.tried == old @tally.tried and @tally.is_complete == old @tally.is_complete
   claim every entry in board.entries {
     (old board.entries).has(entry) or (entry.room == room and @all.has(entry.chime))
@@ -229,10 +241,10 @@ fn Pool.place(edit self, room: Room, aim: Aim, edit board: Board) -> Bool {
   @rank(aim, board)
   while @waiting.pop() is some(candidate) {
     invariant board.minimum == old board.minimum and board.entries == old board.entries
-    invariant @all == old @all and @drops_only_refused(board)
+    invariant board.retired == old board.retired and @all == old @all and @drops_only_refused(board)
 
     refusal = board.offer(room, candidate.tune)
-    proof refusals_stand(old board.entries, board.entries, board.minimum)
+    proof refusals_stand(old board.entries, board.entries, board.retired, board.minimum)
     objection = refusal else return true
     @tally.count(objection)
   }

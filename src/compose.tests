@@ -1,5 +1,5 @@
 import ./overlap
-import ./samples { Tune }
+import ./samples { FewTunes, Tune }
 
 fn composed(text: Str, seed: Int = 1) -> Composition { compose(plan.parse(text), seed, 10) }
 
@@ -69,12 +69,18 @@ test "chimes start on different bells where they can" {
 type Rooms = List<(Urgency, Tune?)> where 1 <= it.size <= 7
 type SmallMinimum = Int where 1 <= it <= 7
 
-test "every rule holds for any small inn" (rooms: Rooms, minimum: SmallMinimum, seed: u8) {
+test "every rule holds for any small inn" (
+  rooms: Rooms,
+  retired: FewTunes,
+  minimum: SmallMinimum,
+  seed: u8,
+) {
   var text = "bells: C5 E5 A5\nminimum difference: {minimum}\n"
   for index, (urgency, tune) in rooms {
     text += "room {index}: {urgency.name}{tune.map(given => ", " + given.notation()) else ""}\n"
   }
 
+  for tune in retired { text += "retired: {tune.notation()}\n" }
   result = compose(plan.parse(text), seed, 2) catch board.Clash { shorter, longer } {
     written = [shorter, longer].map(name => rooms[name.to_int() else -1].1?.notation() else "?")
     expect shorter != longer and written[1].starts_with(written[0])
@@ -96,6 +102,13 @@ test "every rule holds for any small inn" (rooms: Rooms, minimum: SmallMinimum, 
 
   for i, entry in entries {
     expect entry.chime.notes().all(note => note.pitch is 60 | 64 | 69)
+    for tune in retired {
+      if not entry.is_new() { continue }
+      expect difference.between(entry.chime, tune.chime()) >= minimum
+      expect not tune.notation().starts_with(entry.chime.notation())
+      expect not entry.chime.notation().starts_with(tune.notation())
+    }
+
     for j, other in entries {
       if i == j { continue }
       expect not other.chime.notation().starts_with(entry.chime.notation())

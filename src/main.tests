@@ -306,6 +306,22 @@ test "the saved plan, the WAVs and the key agree on each room's chime" with scen
   })
 }
 
+test "a chime in use may match a retired one, which changes nothing that rings" with scenarios {
+  text = "bells: C5\nroom Door: normal, E5 - C5\nroom Loft: calm, G5 - A5 - - D5\n"
+  retired = "retired: E5 - C5\nretired: G5\nretired: A5 - F5\n"
+  with_plan(text, () => {
+    scenarios.write_file("later", retired + text)
+    expect run_command("later -o b") == run_command("inn -o a")
+    for name in [
+      "chart.svg", "answer-key.txt", "quiz/index.html", "quiz/question-03.wav", "rooms/01-door.wav",
+    ] {
+      expect read_file_bytes("a/{name}") is some(before) and read_file_bytes("b/{name}") == before
+    }
+
+    expect read_file("a/plan.txt") is some(before) and read_file("b/plan.txt") == before + retired
+  })
+}
+
 const crowded_inn = "bells: C5\nminimum difference: 9\nroom Attic: calm\nroom Bar: urgent"
 
 test "the other rooms are still saved when one is left out" with scenarios {
