@@ -1,4 +1,4 @@
-// chimes PLAN [--out FOLDER] [--seed N]
+// chimes PLAN [--out FOLDER] [--seed N] [--replace ROOM]...
 import cli
 import io
 import system
@@ -11,12 +11,15 @@ import ./sound
 
 // Composes a call chime for every room, so that staff can tell by ear who is calling.
 data Options {
-  plan: cli.File,  // the bells, the rooms and any chimes in use
-  out: cli.File?,  // save the sounds and the quiz in this new or empty folder
-  seed: Int = 1,   // another number gives other tunes
+  plan: cli.File,       // the bells, the rooms and any chimes in use
+  out: cli.File?,       // save the sounds and the quiz in this new or empty folder
+  seed: Int = 1,        // another number gives other tunes
+  replace: List<Text>,  // retire this room's chime, and give it a new one
 }
 
-Options is cli.Cli { plan as "PLAN", out as "-o --out FOLDER" }
+Options is cli.Cli {
+  plan as "PLAN", out as "-o --out FOLDER", replace as "--replace ROOM"
+}
 
 // This makes up to 250,000 candidates in all, which takes about a second for a dozen rooms.
 const melodies_per_rhythm = 1000
@@ -81,24 +84,32 @@ fn save(folder: cli.File, files: [outputs.File], step_ms: Int) {
 fn run(options: Options) -> Bool {
   claim never uses files except [read_plan, save]
 
-  // What's saved is the set that was composed for the plan that was read, at that plan's step.
-  claim before compose.compose(given, _, _) { last read_plan returned inn and given == inn }
+  // What's saved is the set that was composed for the plan that was read, at that plan's step, once
+  // the chimes of the rooms that were named had been retired.
+  claim before plan.Plan.replacing(given, names) {
+    last read_plan returned written and given == written and names == options.replace
+  }
+
+  claim before compose.compose(given, _, _) {
+    last plan.Plan.replacing returned inn and given == inn
+  }
+
   claim before outputs.files(given, set, _) {
-    last read_plan returned inn
+    last plan.Plan.replacing returned inn
       and given == inn
       and last compose.compose returned composed
       and identical(set, composed)
   }
 
   claim before save(_, files, step_ms) {
-    last read_plan returned inn
+    last plan.Plan.replacing returned inn
       and step_ms == inn.step_ms
       and last outputs.files returned made
       and files == made
   }
 
   claim if succeeds {
-    last read_plan returned inn
+    last plan.Plan.replacing returned inn
       and last compose.compose returned composed
       and io.printed() == report.text(composed, inn.step_ms)
   }
@@ -108,7 +119,10 @@ fn run(options: Options) -> Bool {
     last compose.compose returned composed and result == composed.left_out.is_empty()
   }
 
-  inn = read_plan(options.plan)
+  inn = read_plan(options.plan).replacing(options.replace) catch plan.CantReplace(reason) {
+    fail Failure.bad_input(cant_replace_text(reason))
+  }
+
   composition = compose.compose(inn, options.seed, melodies_per_rhythm) catch clash {
     fail Failure.bad_input(clash_text(clash))
   }
@@ -128,6 +142,13 @@ fn run(options: Options) -> Bool {
   }
 
   composition.left_out.is_empty()
+}
+
+fn cant_replace_text(reason: plan.CantReplace) -> Text {
+  match reason {
+    :unknown_room(name) => "there's no room named \"{name}\" to replace"
+    :no_chime(name) => "\"{name}\" has no chime in use to replace"
+  }
 }
 
 fn clash_text(clash: board.Clash) -> Text {

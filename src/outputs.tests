@@ -1,3 +1,5 @@
+import ./chime
+import ./difference
 import ./samples { Tune }
 
 fn name_for(room: Str) -> Text {
@@ -35,4 +37,38 @@ test "the saved plan reads back with each room's own chime" (
     entry = composition.board.entries.first_where(given => given.room.name == room.name)
     Room { ..room, in_use: entry?.chime }
   })
+}
+
+// For each run, whether to replace each room's chime if it has one.
+type Runs = List<[Bool; 3]> where it.size <= 6
+
+test "no retired chime comes back, however often the plan is saved and reused" (
+  runs: Runs,
+  minimum: SmallMinimum,
+  seed: u8,
+) {
+  var text = "bells: C5 E5 A5\nminimum difference: {minimum}\n"
+  text += "room A: urgent\nroom B: urgent\nroom C: calm, C5 - E5\n"
+  var remembered = List<chime.Chime>()
+  for wanted in runs {
+    before = plan.parse(text)
+    named = before.rooms.filter(room => wanted[room.number - 1] and room.in_use is not none)
+    remembered.append(named.filter_map(room => room.in_use))
+    inn = before.replacing(named.map(room => room.name))
+    text = next_plan(inn, compose.compose(inn, seed, 2)).written()
+    for index, room in plan.parse(text).rooms {
+      was = before.rooms[index]
+      if was.in_use is not none and not named.has(was) {
+        expect room == was
+        continue
+      }
+
+      tune = room.in_use else continue
+      for retired in remembered {
+        expect difference.between(tune, retired) >= minimum
+        expect not tune.notation().starts_with(retired.notation())
+        expect not retired.notation().starts_with(tune.notation())
+      }
+    }
+  }
 }

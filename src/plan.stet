@@ -9,8 +9,15 @@ import ./pitch { Pitch }
 // The most urgent comes first.
 pub type Urgency = urgent | normal | calm
 
-// `number` is the room's place in the plan, from 1.
-pub data Room { number: Int, name: Text, urgency: Urgency, in_use: Chime? }
+// `number` is the room's place in the plan, from 1. `is_replaced` is true if its chime was retired
+// in this run, and isn't saved.
+pub data Room {
+  number: Int,
+  name: Text,
+  urgency: Urgency,
+  in_use: Chime?,
+  is_replaced: Bool = false,
+}
 
 pub type Minimum = Int where it >= 1
 
@@ -261,6 +268,62 @@ fn parse_chime(notation: Str, after: Str) -> Chime {
       :starts_with_wait => BadLine { message: "a chime has to begin with a note" }
     }
   }
+}
+
+// Each case holds the room's name as it was given.
+pub type CantReplace = unknown_room(Text) | no_chime(Text)
+
+spec fn is_named(room: Room, names: [Text]) -> Bool {
+  any name in names { name_key(name) == name_key(room.name) }
+}
+
+// The plan once these rooms' chimes are retired, so that they need new ones.
+pub fn Plan.replacing(self, names: [Text]) -> Plan {
+  claim succeeds == every name in names {
+    any room in @rooms {
+      name_key(room.name) == name_key(name) and room.in_use is not none
+    }
+  }
+
+  // Only the rooms that are named lose their chimes.
+  claim if succeeds {
+    (result.bells, result.minimum, result.step_ms) == (@bells, @minimum, @step_ms)
+      and result.rooms.size == @rooms.size
+      and every index, room in @rooms {
+        result.rooms[index]
+          == if is_named(room, names) {
+            Room { ..room, in_use: none, is_replaced: true }
+          } else {
+            room
+          }
+      }
+  }
+
+  // Those chimes are all retired, in room order, and none that was retired before is forgotten.
+  claim if succeeds {
+    result.retired
+      == @retired + @rooms.filter(room => is_named(room, names)).filter_map(room => room.in_use)
+  }
+
+  for name in names {
+    key = name_key(name)
+    room = @rooms.first_where(known => name_key(known.name) == key)
+      else fail CantReplace.unknown_room(name)
+    if room.in_use is none { fail CantReplace.no_chime(name) }
+  }
+
+  keys = Set.of(names.map(name => name_key(name)))
+  var rooms = List<Room>(), retired = @retired
+  for room in @rooms {
+    if keys.has(name_key(room.name)) and room.in_use is some(in_use) {
+      retired.push(in_use)
+      rooms.push(Room { ..room, in_use: none, is_replaced: true })
+    } else {
+      rooms.push(room)
+    }
+  }
+
+  Plan { ..self, rooms, retired }
 }
 
 pub fn Plan.put_in_use(edit self, number: Int, in_use: Chime) { @rooms[number - 1].in_use = in_use }

@@ -254,3 +254,25 @@ test "a plan reads back with any retired chimes" (retired: List<Chime>) {
   for tune in retired { once.push_unique(tune) }
   expect parse(plan.written()) == Plan { ..plan, retired: once }
 }
+
+test "chimes are retired after the plan's own, in room order" {
+  plan = parse("""
+    bells: C5
+    room A: calm, A5
+    room B: calm, B5
+    room C: calm, C5
+    room D: calm, D5
+    retired: D5
+    """)
+  expect plan.replacing([]) == plan
+  expect plan.replacing(["d", "C", "a", "c"]).written().cut_text("\n\n").1 == """
+    room A: calm
+    room B: calm, B5
+    room C: calm
+    room D: calm
+    retired: D5
+    retired: A5
+    retired: C5
+
+    """
+}

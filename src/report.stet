@@ -30,7 +30,14 @@ fn chime_table(board: Board) -> Text {
   if board.entries.is_empty() { return "" }
   var rows: List<List<Text>> = [["Room", "Urgency", "Status", "Chime", "Most like", "Difference"]]
   for entry in board.in_room_order() {
-    status = if entry.is_new() { "new" } else { "kept" }
+    status = if entry.room.is_replaced {
+      "replaced"
+    } else if entry.is_new() {
+      "new"
+    } else {
+      "kept"
+    }
+
     var row: List<Text> = [entry.room.name, entry.room.urgency.name, status, entry.chime.notation()]
     if entry.closest_among(board.entries) is some(other) {
       row.append([other.room.name, difference_text(entry, other)])
