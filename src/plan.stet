@@ -50,7 +50,7 @@ spec fn have_own_names(rooms: [Room]) -> Bool {
 
 // Two names are the same if their keys are. Invisible characters go first, since one could split a
 // run of spaces, or a letter from its accent.
-fn name_key(name: Str) -> Text {
+pub fn name_key(name: Str) -> Text {
   var visible = ""
   for c in name.chars {
     if not is_invisible(c) { visible.push_char(c) }
@@ -127,7 +127,7 @@ pub fn parse(text: Str) -> Plan {
 }
 
 // An editor may start a new line at any of these, though `lines` doesn't.
-fn is_line_break(c: Char) -> Bool {
+pub fn is_line_break(c: Char) -> Bool {
   c is '\r' | '\u{b}' | '\u{c}' | '\u{85}' | '\u{2028}' | '\u{2029}'
 }
 

@@ -99,7 +99,7 @@ fn set_apart(name: Str, mark: Str) -> Text {
   `"` + name.replace(`"`, `""`) + `"`
 }
 
-const key_heading = "Answer key. Where two rooms ring together, either order is right.\n\n"
+pub const key_heading = "Answer key. Where two rooms ring together, either order is right.\n\n"
 
 spec fn Question.answer(self) -> [u8] {
   names: [u8] = match @rooms {

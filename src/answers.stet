@@ -1,0 +1,94 @@
+// Reads a saved answer key, and the listeners' sheets that are marked against it. README.md
+// describes the files.
+import unicode
+import ./plan { Mistake, Room, name_key }
+import ./quiz
+
+// The rooms that are given for each question's number. A room is its index in the plan.
+pub type Answers = Map<Int, Set<Int>>
+
+// `indexes` has each room's index in the plan, under its name's key.
+pub type Key { pub readonly rang: Answers, indexes: Map<Text, Int> }
+
+type BadLine { message: Text }
+
+pub fn read_key(file: [u8], rooms: [Room]) -> Key {
+  var indexes = Map<Text, Int>(), rang = Map<Int, Set<Int>>()
+  for index, room in rooms { indexes[name_key(room.name)] = index }
+  for_each_line(file, line => {
+    if line == quiz.key_heading.trim() { return }
+    (number, named) = read_answer(line, indexes)
+      else fail BadLine { message: `expected an answer, such as "1. Snug"` }
+    if named.is_empty() { fail BadLine { message: "question {number} needs a room" } }
+    if rang.has(number) { fail given_twice(number) }
+    rang[number] = named
+  })
+
+  if rang.is_empty() {
+    fail Mistake { line: none, message: "there are no questions" }
+  }
+
+  Key { rang, indexes }
+}
+
+fn given_twice(number: Int) -> BadLine { BadLine { message: "question {number} is given twice" } }
+
+// Passes on each line that isn't blank or a comment, and says which one a failure came from.
+fn for_each_line(file: [u8], read_line: fn(Str) fails BadLine) {
+  for index, bytes in file.split('\n').list() {
+    text = bytes.utf8() else fail Mistake { line: index + 1, message: "the line isn't UTF-8" }
+    line = unicode.trim(if index == 0 { text.trim_prefix("\u{feff}") } else { text })
+    if line.chars.any(plan.is_line_break) {
+      fail Mistake { line: index + 1, message: "a line has to end with LF or CR LF" }
+    }
+
+    if line.is_empty() or line.starts_with("#") { continue }
+    read_line(line) catch e { fail Mistake { line: index + 1, message: e.message } }
+  }
+}
+
+// Returns the question's number and its rooms, or none if the line doesn't begin as an answer does.
+fn read_answer(line: Str, indexes: Map<Text, Int>) -> (Int, Set<Int>)? {
+  (digits, some(written)) = line.cut('.') else return none
+  number = try Int.of(try digits.parse_digits(10))
+  var named = Set<Int>()
+  for name in split_names(written) {
+    index = indexes.get(name_key(name))
+      else fail BadLine { message: "there's no room named \"{name}\" in the plan" }
+    named.add(index)
+  }
+
+  (number, named)
+}
+
+// This undoes the way that quiz.answer_key joins and quotes names.
+fn split_names(written: Str) -> List<Text> {
+  var names = List<Text>(), rest = unicode.trim(written)
+  if rest.is_empty() { return names }
+  loop {
+    (name, after) = if rest.strip_prefix(`"`) is some(quoted) {
+      cut_at_closing_quote(quoted)
+    } else {
+      end = rest.find_or_end('+')
+      (copy unicode.trim(rest[..end]), rest[end..])
+    }
+
+    if name.is_empty() { fail BadLine { message: "a room's name is missing" } }
+    names.push(name)
+    if unicode.trim(after).is_empty() { return names }
+    next = unicode.trim(after).strip_prefix("+")
+      else fail BadLine { message: "expected a + after the closing quote" }
+    rest = unicode.trim(next)
+  }
+}
+
+// Returns the name, whose own quotes were doubled, and what follows it.
+fn cut_at_closing_quote(quoted: Str) -> (Text, Str) {
+  var name = "", rest = quoted
+  loop {
+    (part, some(after)) = rest.cut('"') else fail BadLine { message: "a quote isn't closed" }
+    name += part
+    rest = after.strip_prefix(`"`) else return (name, after)
+    name += `"`
+  }
+}
