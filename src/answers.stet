@@ -10,6 +10,11 @@ pub type Answers = Map<Int, Set<Int>>
 // `indexes` has each room's index in the plan, under its name's key.
 pub type Key { pub readonly rang: Answers, indexes: Map<Text, Int> }
 
+pub data Sheet { listener: Text, named: Answers }
+
+// The sheets that have been read so far, from any number of files.
+pub type Pile { pub readonly sheets: List<Sheet> = [], name_keys: Set<Text> = Set() }
+
 type BadLine { message: Text }
 
 pub fn read_key(file: [u8], rooms: [Room]) -> Key {
@@ -29,6 +34,58 @@ pub fn read_key(file: [u8], rooms: [Room]) -> Key {
   }
 
   Key { rang, indexes }
+}
+
+pub fn Pile.new() -> Pile { Pile {} }
+
+pub fn Pile.add_file(edit self, file: [u8], key: Key) {
+  earlier = @sheets.size
+  for_each_line(file, line => {
+    if line.cut(':') is (word, some(name)) and unicode.trim(word).lower_ascii() == "listener" {
+      @add_listener(unicode.trim(name))
+      return
+    }
+
+    (number, named) = read_answer(line, key.indexes)
+      else fail BadLine { message: `expected "listener: NAME", or an answer such as "1. Snug"` }
+
+    // A file never carries on with the last listener of the file before it.
+    if @sheets.size == earlier {
+      fail BadLine { message: `an answer needs a "listener:" line above it` }
+    }
+
+    @sheets[@sheets.size - 1].add_answer(number, named, key)
+  })
+
+  if @sheets.size == earlier {
+    fail Mistake { line: none, message: "there are no listeners" }
+  }
+}
+
+fn Pile.add_listener(edit self, name: Str) {
+  if name.chars.any(c => c.is_unsafe_to_print()) {
+    fail BadLine { message: "a listener's name can't have a control character" }
+  }
+
+  key = name_key(name)
+  if key.is_empty() { fail BadLine { message: "a listener needs a name" } }
+  if not @name_keys.add(key) {
+    fail BadLine { message: "there's already a listener named \"{name}\"" }
+  }
+
+  @sheets.push(Sheet { listener: name, named: Map() })
+}
+
+fn Sheet.add_answer(edit self, number: Int, named: Set<Int>, key: Key) {
+  rang = key.rang.get(number) else fail BadLine { message: "question {number} isn't in the key" }
+  if @named.has(number) { fail given_twice(number) }
+  if named.size > rang.size {
+    fail BadLine {
+      message: "only {rang.size.with_noun("room", "rooms")} rang in question {number}",
+    }
+  }
+
+  @named[number] = named
 }
 
 fn given_twice(number: Int) -> BadLine { BadLine { message: "question {number} is given twice" } }

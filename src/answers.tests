@@ -79,3 +79,62 @@ test "a saved key reads back with any names" (first: List<Piece>, second: List<P
   ]
   expect read_key(quiz.answer_key(asked), rooms).rang == answers_of([(1, [1]), (2, [0, 1])])
 }
+
+fn sheets_in(files: [Str]) -> List<Sheet> {
+  var pile = Pile()
+  for file in files { pile.add_file(file, key_of("1. Snug\n2. Snug + Blue room")) }
+  pile.sheets
+}
+
+test "answers may be in any order, empty or absent" {
+  first = "# Monday\nListener : Dr. Zoe: cook\n2. \"bar + grill\"\n1. Snug + SNUG\n\nlistener: Bob"
+  expect sheets_in([first, "\u{feff}listener:Ann\r\n2.\r\n"]) == [
+    Sheet { listener: "Dr. Zoe: cook", named: answers_of([(1, [0]), (2, [2])]) },
+    Sheet { listener: "Bob", named: answers_of([]) },
+    Sheet { listener: "Ann", named: answers_of([(2, [])]) },
+  ]
+}
+
+fn expect_refused_in_sheet(line: Str, says: Str) {
+  _ = sheets_in(["listener: Zoé", "listener: Ann\n1.\n{line}"]) catch e {
+    expect e.line == 3 and e.message.contains(says)
+    return
+  }
+
+  expect false
+}
+
+table BadSheet  | line: Str                             | says: Str {
+  not_asked     | "3."                                  | "question 3 isn't in the key"
+  too_many      | `2. Snug + Blue room + "Bar + Grill"` | "only 2 rooms rang in question 2"
+  unnamed       | "listener:"                           | "needs a name"
+  invisible     | "listener: \u{200b} \u{ad}"           | "needs a name"
+  escape        | "listener: a\u{1b}b"                  | "control character"
+  repeated      | "listener: ANN"                       | "already a listener named \"ANN\""
+  in_other_file | "listener: zoe\u{301}"                | "already a listener"
+}
+
+test "a mistake in a sheet is reported with its line" {
+  for bad in BadAnswer.all { expect_refused_in_sheet(bad.line, bad.says) }
+  for bad in BadSheet.all { expect_refused_in_sheet(bad.line, bad.says) }
+}
+
+test "a key isn't taken for a sheet" { expect_refused_in_sheet(quiz.key_heading, "expected ") }
+
+test "each file needs a listener of its own, before any answer" {
+  expect sheets_in(["listener: Ann", each("", "# Monday")]) fails Mistake { line: none, .. }
+  expect sheets_in(["listener: Ann", "\n1. Snug\nlistener: Bob"]) fails Mistake {
+    line: some(2),
+    ..,
+  }
+}
+
+test "a damaged sheet is read, or refused at one of its lines" (position: u16, new_byte: u8?) {
+  var file = copy "listener: Zoé\n1. Snug\n2. \"Bar + Grill\" + Snug\nlistener: Bob".bytes
+  index = Int(position) % file.size
+  if new_byte is some(byte) { file[index] = byte } else { file.truncate(index) }
+  var pile = Pile()
+  pile.add_file(file, key_of("1. Snug\n2. Snug + Blue room")) catch e {
+    expect if e.line is some(line) { 1 <= line <= 5 } else { file.is_empty() }
+  }
+}
