@@ -1,9 +1,12 @@
 // chimes PLAN [--out FOLDER] [--seed N] [--replace ROOM]...
+// chimes PLAN --key KEY --mark SHEETS [--mark SHEETS]...
 import cli
 import io
 import system
+import ./answers
 import ./board
 import ./compose
+import ./marks
 import ./outputs
 import ./plan
 import ./report
@@ -11,14 +14,23 @@ import ./sound
 
 // Composes a call chime for every room, so that staff can tell by ear who is calling.
 data Options {
-  plan: cli.File,       // the bells, the rooms and any chimes in use
-  out: cli.File?,       // save the sounds and the quiz in this new or empty folder
-  seed: Int = 1,        // another number gives other tunes
-  replace: List<Text>,  // retire this room's chime, and give it a new one
+  plan: cli.File,        // the bells, the rooms and any chimes in use
+  out: cli.File?,        // save the sounds and the quiz in this new or empty folder
+  seed: Int = 1,         // another number gives other tunes
+  replace: List<Text>,   // retire this room's chime, and give it a new one
+  key: cli.File?,        // the saved answer key to mark against
+  mark: List<cli.File>,  // mark the answers in this file, and compose nothing
 }
+  where (key is none) == mark.is_empty(), "--key and --mark have to be given together",
+    key is none or (out is none and replace.is_empty()),
+    "--key and --mark can't be used with --out or --replace"
 
 Options is cli.Cli {
-  plan as "PLAN", out as "-o --out FOLDER", replace as "--replace ROOM"
+  plan as "PLAN"
+  out as "-o --out FOLDER"
+  replace as "--replace ROOM"
+  key as "--key KEY"
+  mark as "--mark SHEETS"
 }
 
 // This makes up to 250,000 candidates in all, which takes about a second for a dozen rooms.
@@ -34,10 +46,12 @@ fn read_plan(file: cli.File) -> plan.Plan {
   claim if succeeds { last plan.parse returned parsed and result == parsed }
 
   text = io.read_text(file.path()) catch e { fail Failure.bad_input("{e}") }
-  plan.parse(text) catch e {
-    place = if e.line is some(line) { "{file.text()}:{line}" } else { "{file.text()}" }
-    fail Failure.bad_input("{place}: {e.message}")
-  }
+  plan.parse(text) catch e { fail mistake_in(file, e) }
+}
+
+fn mistake_in(file: cli.File, mistake: plan.Mistake) -> Failure {
+  place = if mistake.line is some(line) { "{file.text()}:{line}" } else { "{file.text()}" }
+  :bad_input("{place}: {mistake.message}")
 }
 
 spec fn is_saved_as(file: outputs.File, folder: Path, target: Path) -> Bool {
@@ -144,6 +158,33 @@ fn run(options: Options) -> Bool {
   composition.left_out.is_empty()
 }
 
+fn mark_quiz(plan_file: cli.File, key_file: cli.File, sheet_files: [cli.File]) {
+  // Nothing is composed or saved.
+  claim compose.compose never called
+  claim never uses files except [files.read]
+
+  rooms = read_plan(plan_file).rooms
+  key = answers.read_key(read_bytes(key_file), rooms) catch plan.Mistake(mistake) {
+    fail mistake_in(key_file, mistake)
+  }
+
+  var pile = answers.Pile()
+  for file in sheet_files {
+    pile.add_file(read_bytes(file), key) catch plan.Mistake(mistake) {
+      fail mistake_in(file, mistake)
+    }
+  }
+
+  text = marks.mark(key.rang, pile.sheets, rooms.size).text(rooms)
+  io.with_stdout(add => add(text)) catch e {
+    fail Failure.write_failed("the marks are incomplete: {e}")
+  }
+}
+
+fn read_bytes(file: cli.File) -> List<u8> {
+  io.read(file.path()) catch e { fail Failure.bad_input("{e}") }
+}
+
 fn cant_replace_text(reason: plan.CantReplace) -> Text {
   match reason {
     :unknown_room(name) => "there's no room named \"{name}\" to replace"
@@ -156,18 +197,24 @@ fn clash_text(clash: board.Clash) -> Text {
     + "so they can't both be kept: take one out of the plan to have it replaced"
 }
 
+fn report_failure(failure: Failure) -> u8 {
+  match failure {
+    :bad_input(message) => report_error(2, message)
+    :write_failed(message) => report_error(3, message)
+  }
+}
+
 fn report_error(exit_code: u8, message: Str) -> u8 {
   io.report(exit_code, "chimes: {system.unquoted_line(message)}")
 }
 
 fn main() -> u8 {
   options = cli.read<Options>("chimes") catch e { return cli.report(e) }
-  is_complete = run(options) catch failure {
-    return match failure {
-      :bad_input(message) => report_error(2, message)
-      :write_failed(message) => report_error(3, message)
-    }
+  if options.key is some(key) {
+    mark_quiz(options.plan, key, options.mark) catch failure { return report_failure(failure) }
+    return 0
   }
 
+  is_complete = run(options) catch failure { return report_failure(failure) }
   if is_complete { 0 } else { 1 }
 }

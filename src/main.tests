@@ -462,3 +462,141 @@ test "a room that's unknown or has no chime can't be replaced" with scenarios {
     expect read_file("set/plan.txt") is none
   })
 }
+
+fn with_quiz(sheets: Str, scene: fn()) {
+  text = """
+    bells: C5 D5 E5 G5 A5
+    room Snug: normal
+    room Kitchen: urgent
+    room Attic: calm
+    room Blue room: normal
+    """
+  key = """
+    Answer key. Where two rooms ring together, either order is right.
+
+    1. Attic
+    2. Snug
+    3. Blue room
+    4. Kitchen
+    5. Snug + Attic
+    6. Blue room + Kitchen
+
+    """
+  scenarios.run(
+    main,
+    autostart: false,
+    files: [("inn", text), ("key", key), ("sheets", sheets)],
+    scene,
+  )
+}
+
+test "a quiz is marked by listener, and then by room" with scenarios {
+  sheets = """
+    # Monday
+    listener: Ann
+    1. Snug
+    2. Attic
+    3. blue  ROOM
+    4. Kitchen
+    5. Attic + Snug
+    6. Kitchen + Attic
+
+    listener: Bob
+    6. Snug + Attic
+    1. Attic
+    2. Kitchen
+    3.
+    5. Attic + attic
+
+    listener: Cy
+    1. Blue room
+    2. Attic
+    3. Blue room
+    4. Kitchen
+    5. Kitchen
+    6. Blue room + Kitchen
+
+    """
+  stdout = """
+    Ann: 5 of 8
+    Bob: 2 of 8
+    Cy: 4 of 8
+
+    Missed:
+      Snug: 5 of 6, taken for Attic (2), Kitchen (1)
+      Attic: 3 of 6, taken for Snug (1), Blue room (1)
+      Blue room: 3 of 6, taken for Attic (1)
+      Kitchen: 2 of 6
+
+    """
+  with_quiz(sheets, () => {
+    expect run_command("inn --key key --mark sheets") == CommandResult { stdout }
+  })
+}
+
+test "several files are marked in the order given" with scenarios {
+  key = "1. Snug\n2. \"Bar + Grill\"\n3. \"Bar + Grill\" + Snug\n"
+  zoe = "listener: Zoe\n1. Snug\n2. \"Bar + Grill\"\n3. Snug + \"bar + grill\"\n"
+  ann = "listener: Ann\r\n1. snug\r\n2. \"Bar + Grill\"\r\n3. \"Bar + Grill\" + Snug\r\n"
+  with_plan("bells: C5 D5 E5 G5\nroom Bar + Grill: normal\nroom Snug: calm", () => {
+    for (name, text) in [("key", key), ("zoe", zoe), ("ann", ann)] {
+      scenarios.write_file(name, text)
+    }
+
+    expect run_command("inn --key key --mark zoe --mark ann")
+      == CommandResult { stdout: "Zoe: 4 of 4\nAnn: 4 of 4\n" }
+  })
+}
+
+test "a mistake in any file is reported with its place, and there are no marks" with scenarios {
+  (arguments, text, message) = each(
+    (
+      "--key key --mark x",
+      "listener: Ann\n1. Attic\n2. Snug\n3. Bleu room\n",
+      `x:4: there's no room named "Bleu room" in the plan`,
+    ),
+    (
+      "--key key --mark x",
+      "listener: Ann\n1. Attic\n2. Snug + Attic\n",
+      "x:3: only 1 room rang in question 2",
+    ),
+    ("--key key --mark x", "# Monday", "x: there are no listeners"),
+    ("--key key --mark sheets", "", `sheets:1: there's already a listener named "Bob"`),
+    ("--key key --mark y", "", `"y": no such file or folder`),
+    ("--key x", "\n1. Cellar", `x:2: there's no room named "Cellar" in the plan`),
+    ("--key x", "", "x: there are no questions"),
+  )
+
+  with_quiz("listener: Bob", () => {
+    scenarios.write_file("x", text)
+    expect run_command("inn --mark sheets {arguments}")
+      == CommandResult { exit_code: 2, stderr: "chimes: {message}\n" }
+  })
+}
+
+test "marking takes both of its options, and neither saves nor replaces" with scenarios {
+  (arguments, says) = each(
+    ("--key key", "given together"),
+    ("--mark sheets", "given together"),
+    ("--mark sheets -o set", "given together"),
+    ("--key key --mark sheets -o set", "can't be used with"),
+    ("--key key --mark sheets --replace Snug", "can't be used with"),
+  )
+
+  with_quiz("listener: Ann", () => {
+    result = run_command("inn {arguments}")
+    expect result.exit_code == 2 and result.stdout == "" and result.stderr.contains(says)
+    expect read_file("set/plan.txt") is none
+  })
+}
+
+test "a quiz that was saved can be marked" with scenarios {
+  with_plan("bells: C5\nroom A + B: calm, C5\nroom \"A\": calm, E5", () => {
+    expect run_command("inn -o set").exit_code == 0
+    key = read_file("set/answer-key.txt") else panic("the key wasn't saved")
+    scenarios.write_file("sheets", "listener: Ann\n{key.lines()[1..].join("\n")}\nlistener: Bob")
+    expect run_command("set/plan.txt --key set/answer-key.txt --mark sheets") == CommandResult {
+      stdout: "Ann: 4 of 4\nBob: 0 of 4\n\nMissed:\n  A + B: 2 of 4\n  \"A\": 2 of 4\n",
+    }
+  })
+}
