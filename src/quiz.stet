@@ -124,7 +124,10 @@ pub fn answer_key(all: [Question]) -> Text {
   key
 }
 
-// A page that plays the questions from its own folder, and can be printed as an answer sheet.
+const script: Html = embed "quiz_script.html"
+
+// A page that plays the questions from its own folder, and saves the listener's answers. It can
+// also be printed as an answer sheet.
 pub fn page(board: Board, all: [Question]) -> Text {
   var items = List<Html>()
   for question in all {
@@ -152,14 +155,17 @@ pub fn page(board: Board, all: [Question]) -> Text {
       li span \{ display: inline-block; width: 9em; }
       audio \{ height: 2em; vertical-align: middle; }
       input \{ font: inherit; width: 9em; margin-left: .6em; }
-      @media print \{ audio \{ display: none; } }
+      button \{ font: inherit; padding: .3em 1em; }
+      @media print \{ audio, button \{ display: none; } }
     </style>
     <h1>Who is calling?</h1>
     <p>Play each call, and write down whose it is. The rooms are: {listed}.</p>
+    <p><label>Your name: <input id="listener"></label></p>
     <datalist id="rooms">{choices}</datalist>
     <ol>
     {items}</ol>
-    </html>
+    <p><button id="save" type="button">Save my answers</button></p>
+    {script}</html>
 
     """
   html.into_text()

@@ -65,7 +65,8 @@ test "any chimes get their pairs, in which each adds a note" (tunes: FewTunes, s
 test "the page plays every question, and escapes names" {
   board = board_of("room <b>'Hall: calm, C5\nroom Loft: calm, E5")
   html = page(board, questions(board, 1))
-  expect html.count("<audio") == 3 and html.count("<input") == 4
+  expect html.count("<audio") == 3 and html.count("<input list=") == 4
+  expect html.count("<input") == 5 and html.count("<button") == 1
   expect html.contains(`src="./question-03.wav"`) and not html.contains("<b>")
 }
 

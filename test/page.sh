@@ -1,0 +1,83 @@
+#!/bin/sh
+# Fills in the quiz's page in Chromium, and has the built program, $PROGRAM, mark what it saves.
+set -e
+command -v chromium > /dev/null || { echo 'needs chromium' > "$SKIP_FILE"; exit 0; }
+
+cat > inn <<'PLAN'
+bells: C5
+room Bar + Grill: calm, C5
+room "Snug": calm, D5
+room Café · </script>: calm, E5
+room The "Loft": calm, F5
+PLAN
+"$PROGRAM" inn --out set > report
+diff - set/answer-key.txt <<'KEY'
+Answer key. Where two rooms ring together, either order is right.
+
+1. "Bar + Grill"
+2. The "Loft"
+3. """Snug"""
+4. Café · </script>
+5. The "Loft" + "Bar + Grill"
+6. """Snug""" + Café · </script>
+KEY
+
+# This plays the listeners, and shows each sheet that they save in place of the page.
+cat >> set/quiz/index.html <<'DRIVER'
+<script>
+  let saved = "";
+  HTMLAnchorElement.prototype.click = function () {
+    const request = new XMLHttpRequest();
+    request.open("GET", this.href, false);
+    request.send();
+    saved += request.responseText;
+  };
+
+  function answer(name, typed) {
+    document.querySelector("label input").value = name;
+    document.querySelectorAll("li input").forEach((box, index) => box.value = typed[index] ?? "");
+    document.querySelector("button").click();
+  }
+
+  answer(" \u200b", ["Bar + Grill"]);
+  answer("Zoé", [
+    "Bar + Grill", 'The "Loft"', '"Snug"', "Café · <\/script>",
+    "Bar + Grill", 'The "Loft"', '"Snug"', "Café · <\/script>",
+  ]);
+  answer(" Bob\u2028B\u001b ", [
+    '"bar + grill"', " ", '"snug"', '"Café · <\/script>"', "", ' "Snug" ', '"Snug"', '"Snug"',
+  ]);
+  document.documentElement.textContent = "\n" + btoa(unescape(encodeURIComponent(saved))) + "\n";
+</script>
+DRIVER
+timeout 60 chromium --headless --no-sandbox --disable-background-networking \
+  --user-data-dir="$PWD/profile" --dump-dom "file://$PWD/set/quiz/index.html" > page 2> log
+grep -v '<' page | base64 -d > sheets
+
+# Nothing was saved for the listener who gave no name.
+diff - sheets <<'SHEETS'
+listener: Zoé
+1. "Bar + Grill"
+2. The "Loft"
+3. """Snug"""
+4. Café · </script>
+5. "Bar + Grill" + The "Loft"
+6. """Snug""" + Café · </script>
+listener: Bob B
+1. "bar + grill"
+2.
+3. """snug"""
+4. "Café · </script>"
+5. """Snug"""
+6. """Snug""" + """Snug"""
+SHEETS
+"$PROGRAM" inn --key set/answer-key.txt --mark sheets > marks
+diff - marks <<'MARKS'
+Zoé: 8 of 8
+Bob B: 4 of 8
+
+Missed:
+  The "Loft": 2 of 4
+  Bar + Grill: 1 of 4
+  Café · </script>: 1 of 4
+MARKS
