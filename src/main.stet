@@ -163,6 +163,15 @@ fn mark_quiz(plan_file: cli.File, key_file: cli.File, sheet_files: [cli.File]) {
   claim compose.compose never called
   claim never uses files except [files.read]
 
+  // What's printed is the marks that were counted.
+  claim if succeeds {
+    last marks.Marks.text returned shown and io.printed() == shown
+  }
+
+  claim before marks.Marks.text(given, _) {
+    last marks.mark returned made and identical(given, made)
+  }
+
   rooms = read_plan(plan_file).rooms
   key = answers.read_key(read_bytes(key_file), rooms) catch plan.Mistake(mistake) {
     fail mistake_in(key_file, mistake)

@@ -21,21 +21,27 @@ spec fn missed_in(calls: [Call], named: Answers, room: Int) -> Int {
   calls.count(call => call.room == room and not names(named, call))
 }
 
+// A call is right if its room is named.
+spec fn are_scores(scores: [Score], calls: [Call], sheets: [Sheet]) -> Bool {
+  scores.size == sheets.size and every index, sheet in sheets {
+    scores[index].listener == sheet.listener
+      and scores[index].right == calls.count(call => names(sheet.named, call))
+  }
+}
+
+// Otherwise it counts against the room that rang.
+spec fn are_room_marks(rooms: [RoomMarks], calls: [Call], sheets: [Sheet]) -> Bool {
+  every index, room in rooms {
+    room.calls == sheets.size * calls.count(call => call.room == index)
+      and room.missed == sheets.sum(sheet => missed_in(calls, sheet.named, index))
+  }
+}
+
 pub fn mark(rang: Answers, sheets: [Sheet], room_count: Size) -> Marks {
   spec heard = calls_in(rang)
   claim result.calls == heard.size
-
-  // A call is right if its room is named.
-  claim result.scores.size == sheets.size and every index, sheet in sheets {
-    result.scores[index].listener == sheet.listener
-      and result.scores[index].right == heard.count(call => names(sheet.named, call))
-  }
-
-  // Otherwise it counts against the room that rang.
-  claim result.rooms.size == room_count and every index, room in result.rooms {
-    room.calls == sheets.sum(_ => heard.count(call => call.room == index))
-      and room.missed == sheets.sum(sheet => missed_in(heard, sheet.named, index))
-  }
+  claim are_scores(result.scores, heard, sheets)
+  claim result.rooms.size == room_count and are_room_marks(result.rooms, heard, sheets)
 
   // No call is lost, or counted twice.
   claim result.scores.sum(score => score.right) + result.rooms.sum(room => room.missed)
@@ -43,7 +49,11 @@ pub fn mark(rang: Answers, sheets: [Sheet], room_count: Size) -> Marks {
 
   calls = calls_in(rang)
   var scores = List<Score>(), rooms = List.filled(room_count, RoomMarks {})
-  for sheet in sheets {
+  for done, sheet in sheets {
+    invariant are_scores(scores, calls, sheets[..done])
+    invariant rooms.size == room_count and are_room_marks(rooms, calls, sheets[..done])
+    invariant scores.sum(score => score.right) + rooms.sum(room => room.missed) == done * calls.size
+
     right = mark_calls(calls, rang, sheet.named, edit rooms)
     scores.push(Score { listener: sheet.listener, right })
   }
@@ -57,16 +67,53 @@ fn calls_in(rang: Answers) -> List<Call> {
 
   var calls = List<Call>()
   for question, rooms in rang {
-    for room in rooms { calls.push(Call { question, room }) }
+    invariant every call: Call {
+      calls.count_of(call) == Int(names(rang, call) and not _rest.has(call.question))
+    }
+
+    calls.append(calls_for(question, rooms))
   }
 
   calls
 }
 
+fn calls_for(question: Int, rooms: Set<Int>) -> List<Call> {
+  claim every call: Call {
+    result.count_of(call) == Int(call.question == question and rooms.has(call.room))
+  }
+
+  var calls = List<Call>()
+  for room in rooms {
+    invariant every call: Call {
+      calls.count_of(call)
+        == Int(call.question == question and rooms.has(call.room) and not _rest.has(call.room))
+    }
+
+    calls.push(Call { question, room })
+  }
+
+  calls
+}
+
+spec fn has_added(after: [RoomMarks], before: [RoomMarks], calls: [Call], named: Answers) -> Bool {
+  after.size == before.size and every index, room in after {
+    room.calls == before[index].calls + calls.count(call => call.room == index)
+      and room.missed == before[index].missed + missed_in(calls, named, index)
+  }
+}
+
 // Adds one listener's answers to the rooms' marks, and returns how many calls were right.
 fn mark_calls(calls: [Call], rang: Answers, named: Answers, edit rooms: [RoomMarks]) -> Int {
+  claim result == calls.count(call => names(named, call))
+  claim has_added(rooms, old rooms, calls, named)
+  claim result + rooms.sum(room => room.missed) == (old rooms).sum(room => room.missed) + calls.size
+
   var right = 0
-  for call in calls {
+  for done, call in calls {
+    invariant right == calls[..done].count(earlier => names(named, earlier))
+    invariant has_added(rooms, old rooms, calls[..done], named)
+    invariant right + rooms.sum(room => room.missed) == (old rooms).sum(room => room.missed) + done
+
     rooms[call.room].calls += 1
     answer = named.get(call.question)
     if answer?.has(call.room) == true {
