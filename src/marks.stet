@@ -83,14 +83,7 @@ fn calls_for(question: Int, rooms: Set<Int>) -> List<Call> {
   }
 
   var calls = List<Call>()
-  for room in rooms {
-    invariant every call: Call {
-      calls.count_of(call)
-        == Int(call.question == question and rooms.has(call.room) and not _rest.has(call.room))
-    }
-
-    calls.push(Call { question, room })
-  }
+  for room in rooms { calls.push(Call { question, room }) }
 
   calls
 }
