@@ -1,5 +1,6 @@
 #!/bin/sh
-# Runs a large inn through the built program, $PROGRAM, and then feeds its saved plan back in.
+# Runs a large inn through the built program, $PROGRAM, and then feeds its saved plan back in:
+# as it is, to mark its quiz, and to replace chimes.
 set -e
 
 echo 'bells: C5 D5 E5 F5 G5 A5 B5 C6' > inn
@@ -18,3 +19,21 @@ test "$(ls set/quiz/*.wav | wc -l)" -eq 120
 # Chimes in use are checked against each other afresh, so any fault would show as a warning.
 "$PROGRAM" set/plan.txt > second
 sed 's/ new  / kept /' first | diff - second
+
+# A thousand listeners who get everything right, and as many who answer nothing.
+for number in $(seq 1000); do
+  echo "listener: Keen $number"
+  tail -n +3 set/answer-key.txt
+  echo "listener: Absent $number"
+done > sheets
+"$PROGRAM" set/plan.txt --key set/answer-key.txt --mark sheets > marks
+test "$(grep -c '^Keen [0-9]*: 160 of 160$' marks)" = 1000
+test "$(grep -c '^Absent [0-9]*: 0 of 160$' marks)" = 1000
+test "$(grep -c '^  [0-9]*[A-D]: 2000 of 4000$' marks)" = 80
+
+# Two rooms get new chimes, and no other line of the plan changes.
+"$PROGRAM" set/plan.txt --replace 20d --replace 1a --out next > third
+test "$(grep -c ' replaced ' third)" = 2
+grep -v '^room \(1A\|20D\):' set/plan.txt > expected
+sed -n 's/^room \(1A\|20D\): [a-z]*,/retired:/p' set/plan.txt >> expected
+grep -v '^room \(1A\|20D\):' next/plan.txt | diff expected -
