@@ -2,7 +2,9 @@
 
 ## Open questions about the spec
 
-None.
+- Should two old messages mention the new ways? A clash between chimes in use still says to take one
+  out of the plan, which doesn't retire it as `--replace` does, and the message for an unknown line
+  doesn't list `retired:`. Both were left, since a run without the new options has to be as it was.
 
 ## Rules that must always hold
 
