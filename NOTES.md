@@ -2,15 +2,13 @@
 
 ## Open questions about the spec
 
-- Should two old messages mention the new ways? A clash between chimes in use still says to take one
-  out of the plan, which doesn't retire it as `--replace` does, and the message for an unknown line
-  doesn't list `retired:`. Both were left, since a run without the new options has to be as it was.
+None.
 
 ## Rules that must always hold
 
 1. A chime that's already in use stays note for note as it was, unless I name its room with
    `--replace`.
-2. No chime that rings is the beginning of another.
+2. No room's chime is the beginning of another's, even if one of them is closed.
 3. Every new chime differs from all the rest by at least the minimum that I chose. It differs that
    much from each retired chime too, and neither is the beginning of the other, however many times
    the plan is saved and reused.
@@ -26,6 +24,8 @@
 10. Every note of every chime is drawn on its own room's card, and no note covers another's name.
 11. Every room has a name, and no two have the same one, compared as README.md says.
 12. When a quiz is marked, each call is counted exactly once for each listener, as right or missed.
+13. The quiz never plays or offers a closed room, and asks every open room that has a chime.
+14. Closing a room never changes its chime, or drops it from the saved plan.
 
 ## Other rules
 
@@ -34,7 +34,8 @@
 - A chime in use may have pitches that aren't among the bells, and any length that fits in a WAV
   along with its partner in the quiz. It's one note at a time, and is played at the plan's step,
   which is from 20 to 2000 ms.
-- When a plan is refused because one chime in use begins another, both rooms are named.
+- When a plan is refused because one chime in use begins another, both rooms are named, and the
+  message advises `--replace` for one of them.
 - Chimes in use that can imitate each other stay, with a warning, as do those that are too alike.
 - An imitation needs the same bells, so one in another key doesn't count. What rings before its first
   note or after its last is ignored.
@@ -66,6 +67,12 @@
 - A retired chime only rules tunes out. It doesn't affect which of the others is preferred.
 - The saved plan lists the plan's own retired chimes, and then those just retired, in room order. A
   tune is listed once, but the same tune in another key is listed too.
+- A closed room's chime will ring again, so rules 3 and 4 count it like any other. Closing a room
+  never changes which chimes are composed, which rooms are left out, or their tallies.
+- Warnings are worked out among the open rooms alone. So there's none for an imitation that needs a
+  closed room's call, and a chime is said to be heard inside the first open room that has it.
+- The chart's scales and the quiz's pairs come from the open rooms alone.
+- A run needs an open room, but that room may be left without a chime.
 - A key's heading is optional, and its questions may have any numbers, in any order. A question in
   the key that names no room is refused.
 - Keys and sheets end their lines as a plan does, and a comment needs a line of its own there too.
