@@ -203,7 +203,7 @@ fn cant_replace_text(reason: plan.CantReplace) -> Text {
 
 fn clash_text(clash: board.Clash) -> Text {
   "the chime of \"{clash.longer}\" begins with the whole chime of \"{clash.shorter}\", "
-    + "so they can't both be kept: take one out of the plan to have it replaced"
+    + "so they can't both be kept: use --replace for one of them"
 }
 
 fn report_failure(failure: Failure) -> u8 {

@@ -151,6 +151,23 @@ test "chimes in use that can't both be kept are refused" with scenarios {
   })
 }
 
+test "a clash advises --replace, which ends it for either room" with scenarios {
+  stderr = `chimes: the chime of "Snug" begins with the whole chime of "Desk", `
+    + "so they can't both be kept: use --replace for one of them\n"
+  with_plan("bells: C5 D5 E5\nroom Desk: normal, C5 D5\nroom Snug: calm, C5 D5 - E5\n", () => {
+    expect run_command("inn") == CommandResult { exit_code: 2, stderr }
+    expect run_command("inn --replace {each("Desk", "Snug")}").exit_code == 0
+  })
+}
+
+test "the message for an unknown line lists every kind of line" with scenarios {
+  kinds = `"room NAME:", "bells:", "minimum difference:", "step:" or "retired:"`
+  with_plan("bells: C5\nretried: C5", () => {
+    expect run_command("inn")
+      == CommandResult { exit_code: 2, stderr: "chimes: inn:2: expected {kinds}\n" }
+  })
+}
+
 test "a chime in use that's inside another at its very start is still refused" with scenarios {
   text = """
     bells: D5 F5 A5

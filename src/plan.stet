@@ -180,7 +180,9 @@ fn Draft.read_line(edit self, line: Str) {
 }
 
 fn unknown_line() -> BadLine {
-  BadLine { message: `expected "room NAME:", "bells:", "minimum difference:" or "step:"` }
+  BadLine {
+    message: `expected "room NAME:", "bells:", "minimum difference:", "step:" or "retired:"`,
+  }
 }
 
 fn no_name() -> BadLine { BadLine { message: "a room needs a name" } }
