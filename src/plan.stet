@@ -10,13 +10,14 @@ import ./pitch { Pitch }
 pub type Urgency = urgent | normal | calm
 
 // `number` is the room's place in the plan, from 1. `is_replaced` is true if its chime was retired
-// in this run, and isn't saved.
+// in this run, and `is_closed` if the room is closed for this run. Neither is saved.
 pub data Room {
   number: Int,
   name: Text,
   urgency: Urgency,
   in_use: Chime?,
   is_replaced: Bool = false,
+  is_closed: Bool = false,
 }
 
 pub type Minimum = Int where it >= 1
@@ -308,9 +309,7 @@ pub fn Plan.replacing(self, names: [Text]) -> Plan {
   }
 
   for name in names {
-    key = name_key(name)
-    room = @rooms.first_where(known => name_key(known.name) == key)
-      else fail CantReplace.unknown_room(name)
+    room = @room_named(name) else fail CantReplace.unknown_room(name)
     if room.in_use is none { fail CantReplace.no_chime(name) }
   }
 
@@ -326,6 +325,52 @@ pub fn Plan.replacing(self, names: [Text]) -> Plan {
   }
 
   Plan { ..self, rooms, retired }
+}
+
+// Each name is as it was given.
+pub type CantClose = unknown_room(Text) | no_chime(Text) | replaced(Text) | every_room
+
+// The plan with just these rooms closed. Their chimes stay in use, so new ones keep clear of them.
+pub fn Plan.closing(self, names: [Text]) -> Plan {
+  spec all_have_chimes = every name in names {
+    any room in @rooms {
+      name_key(room.name) == name_key(name) and room.in_use is not none
+    }
+  }
+
+  claim succeeds == (all_have_chimes and any room in @rooms { not is_named(room, names) })
+
+  // Only the rooms that are named are closed, and nothing else changes.
+  claim if succeeds {
+    (result.bells, result.minimum, result.step_ms) == (@bells, @minimum, @step_ms)
+      and result.retired == @retired
+      and result.rooms.size == @rooms.size
+      and every index, room in @rooms {
+        result.rooms[index] == Room { ..room, is_closed: is_named(room, names) }
+      }
+  }
+
+  // A closed room needs no new chime, so it can't be left without one.
+  claim if succeeds {
+    every room in result.rooms { not room.is_closed or room.in_use is not none }
+  }
+
+  for name in names {
+    room = @room_named(name) else fail CantClose.unknown_room(name)
+    if room.in_use is none {
+      fail if room.is_replaced { CantClose.replaced(name) } else { CantClose.no_chime(name) }
+    }
+  }
+
+  keys = Set.of(names.map(name => name_key(name)))
+  rooms = @rooms.map(room => Room { ..room, is_closed: keys.has(name_key(room.name)) })
+  if rooms.all(room => room.is_closed) { fail CantClose.every_room }
+  Plan { ..self, rooms }
+}
+
+fn Plan.room_named(self, name: Str) -> Room? {
+  key = name_key(name)
+  @rooms.first_where(room => name_key(room.name) == key)
 }
 
 pub fn Plan.put_in_use(edit self, number: Int, in_use: Chime) { @rooms[number - 1].in_use = in_use }

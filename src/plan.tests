@@ -276,3 +276,27 @@ test "chimes are retired after the plan's own, in room order" {
 
     """
 }
+
+const three_rooms = "bells: C5\nroom Rose room: calm, A5\nroom Snug: calm, B5\nroom Attic: calm"
+
+test "only the named rooms are closed, and that isn't written" {
+  plan = parse(three_rooms)
+  closed = plan.closing(["rose  ROOM", "Ro\u{ad}se\u{a0}room"])
+  expect closed.rooms.map(room => room.is_closed) == [true, false, false]
+  expect closed.written() == plan.written() and plan.closing([]) == plan
+}
+
+test "only a room that has a chime in use can be closed" {
+  plan = parse(three_rooms).replacing(["Snug"])
+  expect plan.closing(["Rose room", "Sung"]) fails CantClose.unknown_room("Sung")
+  expect plan.closing([""]) fails CantClose.unknown_room("")
+  expect plan.closing(["attic"]) fails CantClose.no_chime("attic")
+  expect plan.closing(["SNUG"]) fails CantClose.replaced("SNUG")
+}
+
+test "some room has to stay open, though it needn't have a chime" {
+  plan = parse("bells: C5\nroom A: calm, A5\nroom B: calm, B5")
+  expect plan.closing(["b", "a"]) fails CantClose.every_room
+  expect not plan.closing(["a", "A"]).rooms[1].is_closed
+  expect not parse(three_rooms).closing(["Snug", "Rose room"]).rooms[2].is_closed
+}
