@@ -9,7 +9,8 @@ pub data Entry { room: Room, chime: Chime }
 
 pub fn Entry.is_new(self) -> Bool { @room.in_use is none }
 
-// The chimes in use come first. A retired chime has no entry, since it no longer rings.
+// The chimes in use come first. A retired chime has no entry, since it no longer rings. A closed
+// room's has one, since it will ring again.
 pub type Board {
   pub readonly minimum: Minimum,
   pub readonly entries: List<Entry>,
@@ -263,6 +264,14 @@ pub fn Board.in_room_order(self) -> List<Entry> {
   claim is_permutation(result, @entries)
 
   @entries.sorted_by(entry => entry.room.number)
+}
+
+// The entries that the staff have to know, in the order of the plan.
+pub fn Board.open_entries(self) -> List<Entry> {
+  claim every entry in result { @entries.has(entry) and not entry.room.is_closed }
+  claim every entry in @entries { entry.room.is_closed or result.has(entry) }
+
+  @in_room_order().filter(entry => not entry.room.is_closed)
 }
 
 // Of these entries, the one whose chime is most like this one's, leaving this one aside. A tie

@@ -1,5 +1,5 @@
-// What the innkeeper is told: each room's chime, how near it comes to another, any doubts about the
-// chimes in use, and the rooms that are left without one.
+// What the innkeeper is told: each open room's chime, how near it comes to another, any doubts
+// about the chimes in use, the rooms that are left without one, and those that are closed.
 part proofs/report
 
 import unicode
@@ -18,18 +18,20 @@ spec fn names_each(lines: [u8], left_out: [LeftOut]) -> Bool {
 pub fn text(composition: Composition, step_ms: Int) -> Text {
   claim names_each(result, composition.left_out)
 
+  open = composition.board.open_entries()
   sections = [
-    chime_table(composition.board),
-    warnings(composition.board, step_ms),
+    chime_table(open),
+    warnings(open, composition.board.minimum, step_ms),
     left_out_list(composition.left_out),
+    closed_list(composition.board),
   ]
   sections.filter(section => not section.is_empty()).join("\n")
 }
 
-fn chime_table(board: Board) -> Text {
-  if board.entries.is_empty() { return "" }
+fn chime_table(entries: [Entry]) -> Text {
+  if entries.is_empty() { return "" }
   var rows: List<List<Text>> = [["Room", "Urgency", "Status", "Chime", "Most like", "Difference"]]
-  for entry in board.in_room_order() {
+  for entry in entries {
     status = if entry.room.is_replaced {
       "replaced"
     } else if entry.is_new() {
@@ -39,7 +41,7 @@ fn chime_table(board: Board) -> Text {
     }
 
     var row: List<Text> = [entry.room.name, entry.room.urgency.name, status, entry.chime.notation()]
-    if entry.closest_among(board.entries) is some(other) {
+    if entry.closest_among(entries) is some(other) {
       row.append([other.room.name, difference_text(entry, other)])
     }
 
@@ -56,12 +58,12 @@ fn difference_text(entry: Entry, other: Entry) -> Text {
 }
 
 // Only chimes in use can fall short, since the board refuses a new one that would.
-fn warnings(board: Board, step_ms: Int) -> Text {
-  kept = board.entries.filter(entry => not entry.is_new())
+fn warnings(entries: [Entry], minimum: Int, step_ms: Int) -> Text {
+  kept = entries.filter(entry => not entry.is_new())
   var lines = ""
   for index, entry in kept {
     for later in kept[index + 1..] {
-      if difference.between(entry.chime, later.chime) >= board.minimum { continue }
+      if difference.between(entry.chime, later.chime) >= minimum { continue }
       lines += "  {entry.room.name} and {later.room.name} differ by only "
       lines += "{difference_text(entry, later)}.\n"
     }
@@ -137,4 +139,10 @@ fn tally_text(tally: Tally) -> Text {
     "{tally.beginning.with_commas()} sharing a beginning",
   ]
   "Tried {tried} {tally.tried.with_commas()} tunes at that pace: {reasons.join(", ")}."
+}
+
+fn closed_list(board: Board) -> Text {
+  closed = board.in_room_order().filter(entry => entry.room.is_closed)
+  if closed.is_empty() { return "" }
+  "Closed: {closed.map(entry => entry.room.name).join(", ")}\n"
 }

@@ -1,5 +1,5 @@
 import ./mixing
-import ./samples { FewTunes }
+import ./samples { Closings, FewTunes }
 import ./plan
 
 // Each warning of an imitation that would be right for this room, at a step of 100 ms.
@@ -25,7 +25,7 @@ fn right_warnings(target: Entry, others: [Entry]) -> List<Text> {
 
 test "each chime that can be imitated gets one warning, which is right" (tunes: FewTunes) {
   kept = Board(samples.rooms_using(tunes), 1)
-  text = warnings(kept, 100)
+  text = warnings(kept.entries, kept.minimum, 100)
   for entry in kept.entries {
     right = right_warnings(entry, kept.entries.filter(other => other != entry))
     given = text.lines().filter(line => line.starts_with("  {entry.room.name} can be "))
@@ -44,4 +44,31 @@ test "a search that was only a sample says so, even if no room has a chime" {
     More bells, a lower minimum difference or another --seed may help.
 
     """
+}
+
+fn report_on(rooms: [plan.Room]) -> Text {
+  text(Composition { board: Board(rooms, 4), left_out: [] }, 100)
+}
+
+test "closed rooms are listed last, and the rest is as if they weren't there" (
+  tunes: FewTunes,
+  closings: Closings,
+) {
+  rooms = samples.with_closings(samples.rooms_using(tunes), closings)
+  open = rooms.filter(room => not room.is_closed)
+  if open.is_empty() { return }  // Such a run is refused.
+  names = rooms.filter(room => room.is_closed).map(room => room.name)
+  ending = if names.is_empty() { "" } else { "\nClosed: {names.join(", ")}\n" }
+  expect report_on(rooms) == report_on(open) + ending
+}
+
+test "there's no warning of an imitation that needs a closed room" {
+  inn = plan.parse("""
+    bells: C5
+    room Quick: urgent, C5 E5 G5 A5
+    room High: calm, E5 - A5
+    room Low: calm, C5 - G5
+    """)
+  expect report_on(inn.rooms).contains("Quick can be imitated")
+  expect not report_on(inn.closing([each("Quick", "High", "Low")]).rooms).contains("imitated")
 }

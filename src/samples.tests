@@ -43,3 +43,10 @@ pub fn rooms_using(tunes: FewTunes) -> List<Room> {
 
   rooms
 }
+
+// For each of a few rooms, whether it's closed.
+pub type Closings = [Bool; 4]
+
+pub fn with_closings(rooms: [Room], closings: Closings) -> List<Room> {
+  rooms.map(room => Room { ..room, is_closed: closings[room.number - 1] })
+}
