@@ -1,5 +1,5 @@
-// A listening quiz. Every room is played once alone, and once together with a room that it's much
-// like, since such a pair is the hardest to tell apart.
+// A listening quiz. Every open room is played once alone, and once together with another that it's
+// much like, since such a pair is the hardest to tell apart.
 import markup
 import random
 import ./board { Board, Entry }
@@ -35,13 +35,17 @@ spec fn Question.hides_no_call(self) -> Bool {
 // The questions are numbered in order, so each has a sound file and a line in the key of its own.
 spec fn are_right(all: [Question], entries: [Entry]) -> Bool {
   every index, question in all {
-    question.number == index + 1 and question.plays_its_rooms(entries) and question.hides_no_call()
+    question.number == index + 1
+      and question.plays_its_rooms(entries)
+      and question.hides_no_call()
+      and every room in question.rooms { not room.is_closed }
   }
 }
 
+// Each open room has a question to itself.
 spec fn asks_alone(all: [Question], entries: [Entry]) -> Bool {
   every entry in entries {
-    any question in all { question.rooms == [entry.room] }
+    entry.room.is_closed or any question in all { question.rooms == [entry.room] }
   }
 }
 
@@ -49,7 +53,8 @@ pub fn questions(board: Board, seed: Int) -> List<Question> {
   claim are_right(result, board.entries) and asks_alone(result, board.entries)
 
   var rng = random.new(seed), all = List<Question>()
-  var entries = board.in_room_order()
+  open = board.open_entries()
+  var entries = copy open
   rng.shuffle(edit entries)
   for done, entry in entries {
     invariant are_right(all, board.entries) and asks_alone(all, entries[..done])
@@ -62,9 +67,9 @@ pub fn questions(board: Board, seed: Int) -> List<Question> {
   rng.shuffle(edit entries)
   while entries.pop() is some(entry) {
     invariant are_right(all, board.entries) and asks_alone(all, board.entries)
-    invariant every waiting in entries { board.entries.has(waiting) }
+    invariant every waiting in entries { open.has(waiting) }
 
-    other = entry.closest_among(if entries.is_empty() { board.entries } else { entries }) else break
+    other = entry.closest_among(if entries.is_empty() { open } else { entries }) else break
     entries.retain(waiting => waiting.room.number != other.room.number)
     all.push(together(all.size + 1, entry, other, edit rng))
   }
@@ -124,6 +129,16 @@ pub fn answer_key(all: [Question]) -> Text {
   key
 }
 
+// The names that a listener chooses among: every open room's, and no other.
+fn offered(board: Board) -> List<Text> {
+  claim every name: Text {
+    result.has(name)
+      == any entry in board.entries { entry.room.name == name and not entry.room.is_closed }
+  }
+
+  board.open_entries().map(entry => entry.room.name)
+}
+
 const script: Html = embed "quiz_script.html"
 
 // A page that plays the questions from its own folder, and saves the listener's answers. It can
@@ -141,7 +156,7 @@ pub fn page(board: Board, all: [Question]) -> Text {
       """)
   }
 
-  names = board.in_room_order().map(entry => entry.room.name)
+  names = offered(board)
   listed = names.map(name => set_apart(name, "·")).join(" · ")
   var choices = List<Html>()
   for name in names { choices.push("<option value='{name}'></option>") }

@@ -1,5 +1,5 @@
 import ./listening
-import ./samples { FewTunes }
+import ./samples { Closings, FewTunes }
 
 fn board_of(rooms: Str) -> Board { Board(plan.parse("bells: C5\n{rooms}").rooms, 1) }
 
@@ -60,6 +60,24 @@ test "any chimes get their pairs, in which each adds a note" (tunes: FewTunes, s
     expect not first.has_all(second) and not second.has_all(first)
     expect pair.calls[1].start < pair.calls[0].chime.steps.size
   }
+}
+
+test "the quiz and its page are as if the closed rooms weren't there" (
+  tunes: FewTunes,
+  closings: Closings,
+  seed: Int,
+) {
+  rooms = samples.with_closings(samples.rooms_using(tunes), closings)
+  (whole, open) = (Board(rooms, 1), Board(rooms.filter(room => not room.is_closed), 1))
+  all = questions(whole, seed)
+  expect all == questions(open, seed) and page(whole, all) == page(open, all)
+}
+
+test "the odd room out isn't paired with a closed one that it's most like" (seed: Int) {
+  inn = plan.parse("bells: C5\n{four_rooms}").closing(["Well"])
+  asked = answers(questions(Board(inn.rooms, 1), seed))
+  expect asked[..3].sorted() == ["Hall", "Loft", "Yard"]
+  expect asked.size == 5 and not asked.any(answer => answer.contains("Well"))
 }
 
 test "the page plays every question, and escapes names" {
