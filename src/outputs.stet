@@ -3,6 +3,7 @@
 import unicode
 import ./board { Entry }
 import ./chart
+import ./chime { Chime }
 import ./compose { Composition }
 import ./plan { Plan, Room }
 import ./quiz { Question }
@@ -44,13 +45,24 @@ spec fn is_question_file(file: File, question: Question) -> Bool {
     and calls == question.calls
 }
 
+spec fn plays(file: File, tune: Chime) -> Bool {
+  file.content is :sound(calls) and any call in calls { call.chime == tune }
+}
+
 pub fn files(inn: Plan, composition: Composition, seed: Int) -> List<File> {
   proved require composition.is_for(inn)
   claim result.has(File { name: "plan.txt", content: :text(next_plan(inn, composition).written()) })
 
-  // Each room has a WAV of its own chime.
+  // Each open room has a WAV of its own chime.
   claim every entry in composition.board.entries {
-    any file in result { is_room_file(file, entry) }
+    entry.room.is_closed or any file in result { is_room_file(file, entry) }
+  }
+
+  // No WAV plays a closed room's chime, whether it's a room's or the quiz's.
+  claim every entry in composition.board.entries {
+    if entry.room.is_closed {
+      every file in result { not plays(file, entry.chime) }
+    }
   }
 
   // The key and the quiz's sounds are made from the same questions.
@@ -69,7 +81,7 @@ pub fn files(inn: Plan, composition: Composition, seed: Int) -> List<File> {
 
   // The key is outside the quiz's folder, so that the folder can be handed to the staff.
   questions = quiz.questions(composition.board, seed)
-  entries = composition.board.in_room_order()
+  entries = composition.board.open_entries()
   texts: List<File> = [
     File { name: "quiz/index.html", content: :text(quiz.page(composition.board, questions)) },
     File { name: "answer-key.txt", content: :text(quiz.answer_key(questions)) },
@@ -131,7 +143,7 @@ fn next_plan(inn: Plan, composition: Composition) -> Plan {
   proved require composition.is_for(inn)
   claim is_filled_in(result, inn, composition.board.entries)
 
-  // The saved plan never loses or changes a chime that was in use.
+  // The saved plan never loses or changes a chime that was in use, even a closed room's.
   claim every index, room in inn.rooms { room.in_use is none or result.rooms[index] == room }
 
   var next = inn

@@ -1,6 +1,5 @@
-import ./chime
 import ./difference
-import ./samples { Tune }
+import ./samples { Closings, FewTunes, Tune }
 
 fn name_for(room: Str) -> Text {
   wav_name(Room { number: 7, name: room, urgency: :calm, in_use: none })
@@ -49,7 +48,7 @@ test "no retired chime comes back, however often the plan is saved and reused" (
 ) {
   var text = "bells: C5 E5 A5\nminimum difference: {minimum}\n"
   text += "room A: urgent\nroom B: urgent\nroom C: calm, C5 - E5\n"
-  var remembered = List<chime.Chime>()
+  var remembered = List<Chime>()
   for wanted in runs {
     before = plan.parse(text)
     named = before.rooms.filter(room => wanted[room.number - 1] and room.in_use is not none)
@@ -71,4 +70,39 @@ test "no retired chime comes back, however often the plan is saved and reused" (
       }
     }
   }
+}
+
+fn saved_for(inn: Plan, seed: Int) -> List<File> { files(inn, compose.compose(inn, seed, 2), seed) }
+
+fn content_of(saved: [File], name: Str) -> Content {
+  saved.first_where(file => file.name == name)?.content else panic("{name} isn't saved")
+}
+
+test "closing rooms drops their sounds, and changes no other room's or the saved plan" (
+  tunes: FewTunes,
+  closings: Closings,
+  minimum: SmallMinimum,
+  seed: u8,
+) {
+  kept = samples.with_closings(samples.rooms_using(tunes), closings)
+  var text = "bells: C5 E5 A5\nminimum difference: {minimum}\nroom First: calm\n"
+  for room in kept {
+    text += "room {room.name}: normal, {room.in_use?.notation() else ""}\n"
+  }
+
+  inn = plan.parse("{text}room Last: urgent")
+  names = kept.filter(room => room.is_closed).map(room => room.name)
+  (summer, winter) = (saved_for(inn, seed), saved_for(inn.closing(names), seed))
+  expect content_of(winter, "plan.txt") == content_of(summer, "plan.txt")
+  expect winter.filter(file => file.name.starts_with("rooms/")) == summer.filter(file => {
+    file.name.starts_with("rooms/")
+      and not names.any(name => file.name.ends_with("-{name.lower_ascii()}.wav"))
+  })
+}
+
+test "a closed room has no card, and doesn't set the chart's scales" {
+  open = "room Hall: calm, C5 G5\nroom Loft: urgent, G5 - G5"
+  inn = plan.parse("bells: C5\nroom Barn: calm, C2 - - - - - - - C8\n{open}").closing(["Barn"])
+  expect content_of(saved_for(inn, 1), "chart.svg")
+    == content_of(saved_for(plan.parse("bells: C5\n{open}"), 1), "chart.svg")
 }
