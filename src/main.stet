@@ -1,4 +1,4 @@
-// chimes PLAN [--out FOLDER] [--seed N] [--replace ROOM]...
+// chimes PLAN [--out FOLDER] [--seed N] [--replace ROOM]... [--closed ROOM]...
 // chimes PLAN --key KEY --mark SHEETS [--mark SHEETS]...
 import cli
 import io
@@ -18,17 +18,20 @@ data Options {
   out: cli.File?,        // save the sounds and the quiz in this new or empty folder
   seed: Int = 1,         // another number gives other tunes
   replace: List<Text>,   // retire this room's chime, and give it a new one
+  closed: List<Text>,    // leave this room out for now, and keep its chime
   key: cli.File?,        // the saved answer key to mark against
   mark: List<cli.File>,  // mark the answers in this file, and compose nothing
 }
   where (key is none) == mark.is_empty(), "--key and --mark have to be given together",
     key is none or (out is none and replace.is_empty()),
-    "--key and --mark can't be used with --out or --replace"
+    "--key and --mark can't be used with --out or --replace",
+    key is none or closed.is_empty(), "--key and --mark can't be used with --closed"
 
 Options is cli.Cli {
   plan as "PLAN"
   out as "-o --out FOLDER"
   replace as "--replace ROOM"
+  closed as "--closed ROOM"
   key as "--key KEY"
   mark as "--mark SHEETS"
 }
@@ -99,31 +102,33 @@ fn run(options: Options) -> Bool {
   claim never uses files except [read_plan, save]
 
   // What's saved is the set that was composed for the plan that was read, at that plan's step, once
-  // the chimes of the rooms that were named had been retired.
+  // the rooms that were named had been closed, or had their chimes retired.
   claim before plan.Plan.replacing(given, names) {
     last read_plan returned written and given == written and names == options.replace
   }
 
-  claim before compose.compose(given, _, _) {
-    last plan.Plan.replacing returned inn and given == inn
+  claim before plan.Plan.closing(given, names) {
+    last plan.Plan.replacing returned replaced and given == replaced and names == options.closed
   }
 
+  claim before compose.compose(given, _, _) { last plan.Plan.closing returned inn and given == inn }
+
   claim before outputs.files(given, set, _) {
-    last plan.Plan.replacing returned inn
+    last plan.Plan.closing returned inn
       and given == inn
       and last compose.compose returned composed
       and identical(set, composed)
   }
 
   claim before save(_, files, step_ms) {
-    last plan.Plan.replacing returned inn
+    last plan.Plan.closing returned inn
       and step_ms == inn.step_ms
       and last outputs.files returned made
       and files == made
   }
 
   claim if succeeds {
-    last plan.Plan.replacing returned inn
+    last plan.Plan.closing returned inn
       and last compose.compose returned composed
       and io.printed() == report.text(composed, inn.step_ms)
   }
@@ -133,8 +138,12 @@ fn run(options: Options) -> Bool {
     last compose.compose returned composed and result == composed.left_out.is_empty()
   }
 
-  inn = read_plan(options.plan).replacing(options.replace) catch plan.CantReplace(reason) {
+  replaced = read_plan(options.plan).replacing(options.replace) catch plan.CantReplace(reason) {
     fail Failure.bad_input(cant_replace_text(reason))
+  }
+
+  inn = replaced.closing(options.closed) catch reason {
+    fail Failure.bad_input(cant_close_text(reason))
   }
 
   composition = compose.compose(inn, options.seed, melodies_per_rhythm) catch clash {
@@ -198,6 +207,15 @@ fn cant_replace_text(reason: plan.CantReplace) -> Text {
   match reason {
     :unknown_room(name) => "there's no room named \"{name}\" to replace"
     :no_chime(name) => "\"{name}\" has no chime in use to replace"
+  }
+}
+
+fn cant_close_text(reason: plan.CantClose) -> Text {
+  match reason {
+    :unknown_room(name) => "there's no room named \"{name}\" to close"
+    :no_chime(name) => "\"{name}\" has no chime in use, so it can't be closed"
+    :replaced(name) => "\"{name}\" can't be given to both --closed and --replace"
+    :every_room => "every room would be closed: leave at least one open"
   }
 }
 
