@@ -266,10 +266,17 @@ pub fn Board.in_room_order(self) -> List<Entry> {
   @entries.sorted_by(entry => entry.room.number)
 }
 
+spec fn have_own_numbers(entries: [Entry]) -> Bool {
+  every j, entry in entries {
+    every i in 0..j { entries[i].room.number != entry.room.number }
+  }
+}
+
 // The entries that the staff have to know, in the order of the plan.
 pub fn Board.open_entries(self) -> List<Entry> {
   claim every entry in result { @entries.has(entry) and not entry.room.is_closed }
   claim every entry in @entries { entry.room.is_closed or result.has(entry) }
+  claim if have_own_numbers(@entries) { have_own_numbers(result) }
 
   @in_room_order().filter(entry => not entry.room.is_closed)
 }
