@@ -1,6 +1,6 @@
 #!/bin/sh
 # Runs a large inn through the built program, $PROGRAM, and then feeds its saved plan back in:
-# as it is, to mark its quiz, and to replace chimes.
+# as it is, to mark its quiz, to replace chimes, and to close rooms.
 set -e
 
 echo 'bells: C5 D5 E5 F5 G5 A5 B5 C6' > inn
@@ -37,3 +37,17 @@ test "$(grep -c ' replaced ' third)" = 2
 grep -v '^room \(1A\|20D\):' set/plan.txt > expected
 sed -n 's/^room \(1A\|20D\): [a-z]*,/retired:/p' set/plan.txt >> expected
 grep -v '^room \(1A\|20D\):' next/plan.txt | diff expected -
+
+# Half the rooms close. The rest keep their sounds' numbers, and the saved plan doesn't change.
+set --
+for floor in $(seq 20); do set -- "$@" --closed "${floor}d" --closed "${floor}b"; done
+"$PROGRAM" set/plan.txt "$@" --out winter > fourth
+test "$(grep -c ' kept ' fourth)" = 40
+test "$(tail -n 1 fourth)" = "Closed: $(seq 20 | sed 's/.*/&B, &D/' | paste -sd, | sed 's/D,/D, /g')"
+diff set/plan.txt winter/plan.txt
+rm set/rooms/*[bd].wav
+diff -r set/rooms winter/rooms
+test "$(ls winter/quiz/*.wav | wc -l)" -eq 60
+test "$(grep -c '^[0-9]*\. [0-9]*[AC]\( + [0-9]*[AC]\)\?$' winter/answer-key.txt)" = 60
+test "$(grep -o '<option value=.[0-9]*[A-D]' winter/quiz/index.html | grep -c '[AC]$')" = 40
+test "$(cat winter/quiz/index.html winter/chart.svg | grep -c '[0-9][BD]\b')" = 0
