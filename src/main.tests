@@ -621,6 +621,86 @@ test "a quiz that was saved can be marked" with scenarios {
   })
 }
 
+test "a perfect sheet for one quiz isn't marked against another's key" with scenarios {
+  text = "bells: C5\nroom Attic: calm, C5\nroom Snug: calm, E5\nroom Kitchen: calm, G5"
+  with_plan(text, () => {
+    expect run_command("inn --closed Attic -o first").exit_code == 0
+    expect run_command("inn --closed Snug -o second").exit_code == 0
+    key = read_file("first/answer-key.txt") else panic("the key wasn't saved")
+    scenarios.write_file("ann", "listener: Ann\n{key.lines()[2..].join("\n")}")
+    expect run_command("inn --key first/answer-key.txt --mark ann")
+      == CommandResult { stdout: "Ann: 4 of 4\n" }
+
+    result = run_command("inn --key second/answer-key.txt --mark ann")
+    expect result.exit_code == 2 and result.stdout == "" and result.stderr.contains("ann:2: ")
+  })
+}
+
+const heron_answers = "1. Snug\n2. Front door\n3. Kitchen\n4. Kitchen + Snug\n"
+
+fn with_coded_quiz(scene: fn()) {
+  text = """
+    bells: C5 D5 E5 G5 A5 C6
+    minimum difference: 4
+    room Front door: normal, E5 - - C5
+    room Kitchen: urgent, C5 D5 E5 A5
+    room Snug: normal, G5 D5 - G5 C6 - G5
+    """
+  heading = "Answer key. Where two rooms ring together, either order is right.\n\n"
+  with_plan(text, () => {
+    scenarios.write_file("key", "{heading}quiz: 7F3A21C9\n{heron_answers}")
+    scenarios.write_file("ann", "listener: Ann\nquiz: 7F3A21C9\n{heron_answers}")
+    scene()
+  })
+}
+
+test "sheets that name the key's quiz are marked" with scenarios {
+  typed = """
+    Quiz: 7f3a21c9
+    listener: Bob
+    1. Kitchen
+    2. Front door
+    4. Snug
+
+    listener: Cy
+    3. Kitchen
+
+    """
+  stdout = """
+    Ann: 5 of 5
+    Bob: 2 of 5
+    Cy: 1 of 5
+
+    Missed:
+      Kitchen: 3 of 6
+      Snug: 3 of 6, taken for Kitchen (1)
+      Front door: 1 of 3
+
+    """
+  with_coded_quiz(() => {
+    scenarios.write_file("typed", typed)
+    expect run_command("inn --key key --mark ann --mark typed") == CommandResult { stdout }
+  })
+}
+
+test "a sheet that names another quiz stops the marks" with scenarios {
+  stderr = "chimes: dee:2: this sheet is for quiz 40B7E2D5, but the key is for quiz 7F3A21C9\n"
+  with_coded_quiz(() => {
+    scenarios.write_file("dee", "listener: Dee\nquiz: 40B7E2D5\n{heron_answers}")
+    expect run_command("inn --key key --mark ann --mark dee")
+      == CommandResult { exit_code: 2, stderr }
+  })
+}
+
+test "a second key is refused" with scenarios {
+  with_quiz("listener: Ann\n1. Attic", () => {
+    scenarios.write_file("other", "1. Kitchen\n2. Snug")
+    scenarios.write_file("dee", "listener: Dee\n1. Kitchen")
+    result = run_command("inn --key key --mark sheets --key {each("other", "key")} --mark dee")
+    expect result.exit_code == 2 and result.stdout == "" and result.stderr.contains("--key")
+  })
+}
+
 const garden_inn = """
   bells: C5 D5 E5 G5 A5 C6
   minimum difference: 4
