@@ -1,3 +1,4 @@
+import ./answers
 import ./difference
 import ./samples { Closings, FewTunes, Tune }
 
@@ -105,4 +106,57 @@ test "a closed room has no card, and doesn't set the chart's scales" {
   inn = plan.parse("bells: C5\nroom Barn: calm, C2 - - - - - - - C8\n{open}").closing(["Barn"])
   expect content_of(saved_for(inn, 1), "chart.svg")
     == content_of(saved_for(plan.parse("bells: C5\n{open}"), 1), "chart.svg")
+}
+
+// One thing that may differ between two runs for the same inn.
+type Change = nothing | seed(u8) | step | closed | name | chime(Tune) | urgency | new_bells
+
+// The files for rooms that have these tunes, or none if the plan is refused.
+fn saved_after(change: Change, first: Tune, others: FewTunes) -> (Plan, List<File>)? {
+  step_ms = if change is :step { 21 } else { 20 }
+  var text = "bells: {if change is :new_bells { "D5" } else { "C5" }}\nstep: {step_ms}\n"
+  text += "room {if change is :name { "Porch" } else { "Door" }}: "
+  text += "{if change is :urgency { "urgent" } else { "calm" }}, "
+  text += "{if change is :chime(tune) { tune.notation() } else { first.notation() }}\n"
+  for room in samples.rooms_using(others) {
+    text += "room {room.name}: calm, {room.in_use?.notation() else ""}\n"
+  }
+
+  names: List<Text> = if change is :closed { ["Door"] } else { [] }
+  inn = plan.parse(text).closing(names) catch _ { return none }
+  saved = saved_for(inn, if change is :seed(seed) { seed } else { 1 }) catch _ { return none }
+  (inn, saved)
+}
+
+fn text_of(saved: [File], name: Str) -> Text {
+  :text(text) = content_of(saved, name) else panic("{name} isn't text")
+  text
+}
+
+// What a listener hears in each question, and the answers that they should give.
+fn quiz_in(saved: [File], step_ms: Int) -> (List<List<u8>>, List<Text>) {
+  sounds = saved.filter(file => file.name.starts_with("quiz/question-"))
+  lines =
+    text_of(saved, "answer-key.txt").lines().filter(line => line.cut('.').0.to_int() is not none)
+  (sounds.map(file => file.content.bytes(step_ms)), lines.map(line => "{line}"))
+}
+
+test "a sheet is marked against a key just if their quizzes have the same sounds and answers" (
+  first: Tune,
+  others: FewTunes,
+  change: Change,
+) {
+  set_time_limit(120s)
+  (sat_inn, sat) = saved_after(:nothing, first, others) else return
+  (inn, saved) = saved_after(change, first, others) else return
+  sheet = "listener: Ann\n" + text_of(sat, "answer-key.txt").trim_prefix(quiz.key_heading)
+  key = answers.read_key(text_of(saved, "answer-key.txt"), inn.rooms)
+  is_same_quiz = quiz_in(sat, sat_inn.step_ms) == quiz_in(saved, inn.step_ms)
+  var pile = answers.Pile()
+  pile.add_file(sheet, key) catch e {
+    expect not is_same_quiz and e.line == 2
+    return
+  }
+
+  expect is_same_quiz
 }
