@@ -26,6 +26,7 @@ None.
 12. When a quiz is marked, each call is counted exactly once for each listener, as right or missed.
 13. The quiz never plays or offers a closed room, and asks every open room that has a chime.
 14. Closing a room never changes its chime, or drops it from the saved plan.
+15. A sheet that names one quiz is never marked against another's key.
 
 ## Other rules
 
@@ -75,6 +76,9 @@ None.
 - A run needs an open room, but that room may be left without a chime.
 - A key's heading is optional, and its questions may have any numbers, in any order. A question in
   the key that names no room is refused.
+- A quiz's code comes from its answers, as they're spelled, and from when each bell is struck. A
+  `quiz:` line may give any code but an empty one, and a sheet's file may have several such lines.
+- A sheet for another quiz is refused at its `quiz:` line, even if an earlier line is wrong too.
 - Keys and sheets end their lines as a plan does, and a comment needs a line of its own there too.
 - Listeners' names are compared as rooms' are, across all the files, and can't have a control
   character. Each file has to name a listener before its first answer.

@@ -7,8 +7,9 @@ import ./quiz
 // The rooms that are given for each question's number. A room is its index in the plan.
 pub type Answers = Map<Int, Set<Int>>
 
-// `indexes` has each room's index in the plan, under its name's key.
-pub type Key { pub readonly rang: Answers, indexes: Map<Text, Int> }
+// `code` is none if the key doesn't name its quiz. `indexes` has each room's index in the plan,
+// under its name's key.
+pub type Key { pub readonly rang: Answers, code: Text?, indexes: Map<Text, Int> }
 
 pub data Sheet { listener: Text, named: Answers }
 
@@ -19,9 +20,17 @@ type BadLine { message: Text }
 
 pub fn read_key(file: [u8], rooms: [Room]) -> Key {
   var indexes = Map<Text, Int>(), rang = Map<Int, Set<Int>>()
+  var code: Text? = none
   for index, room in rooms { indexes[name_key(room.name)] = index }
   for_each_line(file, line => {
     if line == quiz.key_heading.trim() { return }
+    if code_in(line) is some(given) {
+      if code is not none { fail BadLine { message: `"quiz" is given twice` } }
+      if given.is_empty() { fail BadLine { message: "the quiz's code is missing" } }
+      code = given
+      return
+    }
+
     (number, named) = read_answer(line, indexes)
       else fail BadLine { message: `expected an answer, such as "1. Snug"` }
     if named.is_empty() { fail BadLine { message: "question {number} needs a room" } }
@@ -33,16 +42,33 @@ pub fn read_key(file: [u8], rooms: [Room]) -> Key {
     fail Mistake { line: none, message: "there are no questions" }
   }
 
-  Key { rang, indexes }
+  Key { rang, code, indexes }
 }
+
+// What follows the colon, if the line has this label before it.
+fn labeled(line: Str, label: Str) -> Str? {
+  (word, value) = line.cut(':')
+  if unicode.trim(word).lower_ascii() == label { unicode.trim(try value) } else { none }
+}
+
+// The code, in capitals, if the line names a quiz.
+fn code_in(line: Str) -> Text? { labeled(line, "quiz")?.upper_ascii() }
 
 pub fn Pile.new() -> Pile { Pile {} }
 
 pub fn Pile.add_file(edit self, file: [u8], key: Key) {
+  // A file that names a quiz, on any line, is only accepted with that quiz's key.
+  claim if succeeds {
+    every line in file.utf8_lossy().lines() { code_in(line) is none or code_in(line) == key.code }
+  }
+
+  // This comes first, or a sheet for another quiz could be blamed for answers that don't fit.
+  key.check_codes(file.utf8_lossy().lines())
   earlier = @sheets.size
   for_each_line(file, line => {
-    if line.cut(':') is (word, some(name)) and unicode.trim(word).lower_ascii() == "listener" {
-      @add_listener(unicode.trim(name))
+    if code_in(line) is not none { return }
+    if labeled(line, "listener") is some(name) {
+      @add_listener(name)
       return
     }
 
@@ -59,6 +85,22 @@ pub fn Pile.add_file(edit self, file: [u8], key: Key) {
 
   if @sheets.size == earlier {
     fail Mistake { line: none, message: "there are no listeners" }
+  }
+}
+
+fn Key.check_codes(self, lines: [Str]) {
+  for index, line in lines {
+    code = code_in(line) else continue
+    if code == @code { continue }
+    message = if code.is_empty() {
+      "the quiz's code is missing"
+    } else if @code is some(own) {
+      "this sheet is for quiz {code}, but the key is for quiz {own}"
+    } else {
+      "this sheet is for quiz {code}, but the key doesn't name its quiz"
+    }
+
+    fail Mistake { line: index + 1, message }
   }
 }
 

@@ -77,7 +77,8 @@ test "a saved key reads back with any names" (first: List<Piece>, second: List<P
     quiz.Question { number: 1, rooms: [rooms[1]], calls: [] },
     quiz.Question { number: 2, rooms, calls: [] },
   ]
-  expect read_key(quiz.answer_key(asked), rooms).rang == answers_of([(1, [1]), (2, [0, 1])])
+  key = read_key(quiz.answer_key(asked, "7F3A21C9"), rooms)
+  expect key.rang == answers_of([(1, [1]), (2, [0, 1])]) and key.code == "7F3A21C9"
 }
 
 fn sheets_in(files: [Str]) -> List<Sheet> {
@@ -137,4 +138,50 @@ test "a damaged sheet is read, or refused at one of its lines" (position: u16, n
   pile.add_file(file, key_of("1. Snug\n2. Snug + Blue room")) catch e {
     expect if e.line is some(line) { 1 <= line <= 5 } else { file.is_empty() }
   }
+}
+
+// The lines, with one more at this index.
+fn with_line(lines: [Str], index: Int, line: Str) -> Text {
+  var all = copy lines
+  all.insert(index, line)
+  all.join(each("\n", "\r\n"))
+}
+
+test "a key may name its quiz anywhere, in capitals or not" {
+  line = each("quiz: 7F3A21C9", " QUIZ :7f3a21c9\u{a0}")
+  key = key_of(with_line([quiz.key_heading.trim(), "1. Snug"], each(0..3), line))
+  expect key.code == "7F3A21C9" and key.rang == answers_of([(1, [0])])
+}
+
+test "a key names one quiz at most" {
+  expect key_of("# quiz: 7F3A21C9\n1. Snug").code is none
+  expect key_of("1. Snug\nquiz:") fails Mistake { line: some(2), .. }
+  again = each("7F3A21C9", "40B7E2D5")
+  expect key_of("quiz: 7F3A21C9\n1. Snug\nquiz: {again}") fails Mistake { line: some(3), .. }
+}
+
+test "a sheet is read the same wherever it names the key's quiz, or if it doesn't" {
+  lines = ["listener: Ann", "1. Snug", "# quiz: 40B7E2D5", "listener: quiz: Bob"]
+  key = key_of("quiz: 7F3A21C9\n1. Snug")
+  var named = Pile(), unnamed = Pile()
+  named.add_file("\u{feff}" + with_line(lines, each(0..5), "Quiz : 7f3a21c9"), key)
+  unnamed.add_file(lines.join("\n"), key)
+  expect named.sheets.size == 2 and named.sheets == unnamed.sheets
+}
+
+test "a sheet for another quiz is refused at that line, whatever its answers are" {
+  lines = ["listener: Ann", "quiz: 7F3A21C9", "1. Snug + Blue room", "listener: Bob", "9. Snug"]
+  (index, code) = (each(0..6), each("40B7E2D5", "7F3A21C", "7F3A21C9 7F3A21C9", ""))
+  var pile = Pile()
+  sheet = "\u{feff}" + with_line(lines, index, "quiz: {code}")
+  pile.add_file(sheet, key_of("quiz: 7F3A21C9\n1. Snug")) catch e {
+    expect e.line == index + 1 and e.message.contains("quiz")
+    return
+  }
+
+  expect false
+}
+
+test "a sheet that names its quiz is refused if the key doesn't" {
+  expect_refused_in_sheet("quiz: 7F3A21C9", "the key doesn't name its quiz")
 }

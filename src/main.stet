@@ -235,8 +235,20 @@ fn report_error(exit_code: u8, message: Str) -> u8 {
   io.report(exit_code, "chimes: {system.unquoted_line(message)}")
 }
 
+// cli keeps only the last of a repeated option, which would mark every sheet against the last key.
+// It never takes `--key` for another option's value, so before any `--` each one is the option.
+fn has_second_key() -> Bool {
+  arguments = Env.args()
+  end = arguments.find_where(argument => argument == "--") else arguments.size
+  arguments[..end].count(argument => argument.cut('=').0 == "--key") > 1
+}
+
 fn main() -> u8 {
   options = cli.read<Options>("chimes") catch e { return cli.report(e) }
+  if has_second_key() {
+    return cli.report(cli.invalid("chimes", "--key was given twice"))
+  }
+
   if options.key is some(key) {
     mark_quiz(options.plan, key, options.mark) catch failure { return report_failure(failure) }
     return 0

@@ -264,7 +264,7 @@ test "the answer key says what each question plays" with scenarios {
   with_plan(text, () => {
     expect run_command("inn -o set --seed {each(1, 2)}").exit_code == 0
     key = read_file("set/answer-key.txt") else panic("the key wasn't saved")
-    answers = key.lines()[2..]
+    answers = key.lines()[3..]
     expect answers.size == 5 and read_file_bytes("set/quiz/question-06.wav") is none
     for answer in answers {
       (number, some(rooms)) = answer.cut_text(". ") else panic("an answer has a number")
@@ -272,7 +272,9 @@ test "the answer key says what each question plays" with scenarios {
       expect heard_in("set/quiz/question-0{number}.wav") == bells.sorted().join("+")
     }
 
-    expect read_file("set/quiz/index.html")?.count("<audio") == 5
+    page = read_file("set/quiz/index.html") else panic("the page wasn't saved")
+    code = key.lines()[2].trim_prefix("quiz: ")
+    expect page.count("<audio") == 5 and code.size == 8 and page.contains(">{code}<")
   })
 }
 
@@ -309,8 +311,8 @@ test "the saved plan, the WAVs and the key agree on each room's chime" with scen
 
     expect chimes["kept"] == "E5 - - C5"
     key = read_file("set/answer-key.txt") else panic("the key wasn't saved")
-    expect key.lines().size == 2 + 5
-    for index, answer in key.lines()[2..] {
+    expect key.lines().size == 3 + 5
+    for index, answer in key.lines()[3..] {
       heard = heard_in("set/quiz/question-0{index + 1}.wav")
       match answer.trim_prefix("{index + 1}. ").cut_text(" + ") {
         (alone, none) => expect heard == chimes[alone]
@@ -696,7 +698,8 @@ test "a second key is refused" with scenarios {
   with_quiz("listener: Ann\n1. Attic", () => {
     scenarios.write_file("other", "1. Kitchen\n2. Snug")
     scenarios.write_file("dee", "listener: Dee\n1. Kitchen")
-    result = run_command("inn --key key --mark sheets --key {each("other", "key")} --mark dee")
+    second = each("--key other", "--key=other", "--key key")
+    result = run_command("inn --key key --mark sheets {second} --mark dee")
     expect result.exit_code == 2 and result.stdout == "" and result.stderr.contains("--key")
   })
 }

@@ -67,10 +67,21 @@ pub fn files(inn: Plan, composition: Composition, seed: Int) -> List<File> {
 
   // The key and the quiz's sounds are made from the same questions.
   spec asked = quiz.questions(composition.board, seed)
-  claim result.has(File { name: "answer-key.txt", content: :text(quiz.answer_key(asked)) })
+  spec asked_code = quiz.code(asked, inn.step_ms)
+  claim result.has(File {
+    name: "answer-key.txt",
+    content: :text(quiz.answer_key(asked, asked_code)),
+  })
+
   claim every question in asked {
     any file in result { is_question_file(file, question) }
   }
+
+  // The page is given the key's code.
+  claim result.has(File {
+    name: "quiz/index.html",
+    content: :text(quiz.page(composition.board, asked, asked_code)),
+  })
 
   // No file is saved over another.
   claim names_differ(result)
@@ -81,10 +92,11 @@ pub fn files(inn: Plan, composition: Composition, seed: Int) -> List<File> {
 
   // The key is outside the quiz's folder, so that the folder can be handed to the staff.
   questions = quiz.questions(composition.board, seed)
+  code = quiz.code(questions, inn.step_ms)
   entries = composition.board.open_entries()
   texts: List<File> = [
-    File { name: "quiz/index.html", content: :text(quiz.page(composition.board, questions)) },
-    File { name: "answer-key.txt", content: :text(quiz.answer_key(questions)) },
+    File { name: "quiz/index.html", content: :text(quiz.page(composition.board, questions, code)) },
+    File { name: "answer-key.txt", content: :text(quiz.answer_key(questions, code)) },
     File { name: "chart.svg", content: :text(chart.svg(entries)) },
     File { name: "plan.txt", content: :text(next_plan(inn, composition).written()) },
     File { name: "report.txt", content: :text(report.text(composition, inn.step_ms)) },

@@ -1,7 +1,9 @@
 // A listening quiz. Every open room is played once alone, and once together with another that it's
 // much like, since such a pair is the hardest to tell apart.
+import codec
 import markup
 import random
+import sha256
 import ./board { Board, Entry }
 import ./overlap
 import ./plan { Room }
@@ -104,6 +106,18 @@ fn set_apart(name: Str, mark: Str) -> Text {
   `"` + name.replace(`"`, `""`) + `"`
 }
 
+// A short name for a quiz, such as 7F3A21C9. It's made from the answers and from what's heard, and
+// nothing else, so saving the same quiz again gives the same code.
+pub fn code(all: [Question], step_ms: Int) -> Text {
+  var hash = sha256.Sha256()
+  for question in all {
+    for room in question.rooms { hash.add("{room.name}\n") }
+    for (start, bell) in sound.schedule(question.calls, step_ms) { hash.add("\t{start} {bell}\n") }
+  }
+
+  codec.hex(hash.digest()[..4]).upper_ascii()
+}
+
 pub const key_heading = "Answer key. Where two rooms ring together, either order is right.\n\n"
 
 spec fn Question.answer(self) -> [u8] {
@@ -116,11 +130,12 @@ spec fn Question.answer(self) -> [u8] {
   signed_decimal(@number) + ". " + names + "\n"
 }
 
-pub fn answer_key(all: [Question]) -> Text {
+pub fn answer_key(all: [Question], quiz_code: Str) -> Text {
   proved require every question in all { 1 <= question.rooms.size <= 2 }
-  claim result == key_heading + all.flat_map(question => question.answer())
+  claim result
+    == key_heading + "quiz: " + quiz_code + "\n" + all.flat_map(question => question.answer())
 
-  var key: Text = key_heading
+  var key = "{key_heading}quiz: {quiz_code}\n"
   for question in all {
     names = question.rooms.map(room => set_apart(room.name, "+"))
     key += "{question.number}. {names.join(" + ")}\n"
@@ -143,7 +158,7 @@ const script: Html = embed "quiz_script.html"
 
 // A page that plays the questions from its own folder, and saves the listener's answers. It can
 // also be printed as an answer sheet.
-pub fn page(board: Board, all: [Question]) -> Text {
+pub fn page(board: Board, all: [Question], quiz_code: Str) -> Text {
   var items = List<Html>()
   for question in all {
     prompt = if question.rooms.size == 1 { "Which room?" } else { "Which two rooms?" }
@@ -174,6 +189,7 @@ pub fn page(board: Board, all: [Question]) -> Text {
       @media print \{ audio, button \{ display: none; } }
     </style>
     <h1>Who is calling?</h1>
+    <p>Quiz: <span id="code">{quiz_code}</span></p>
     <p>Play each call, and write down whose it is. The rooms are: {listed}.</p>
     <p><label>Your name: <input id="listener"></label></p>
     <datalist id="rooms">{choices}</datalist>

@@ -70,7 +70,7 @@ test "the quiz and its page are as if the closed rooms weren't there" (
   rooms = samples.with_closings(samples.rooms_using(tunes), closings)
   (whole, open) = (Board(rooms, 1), Board(rooms.filter(room => not room.is_closed), 1))
   all = questions(whole, seed)
-  expect all == questions(open, seed) and page(whole, all) == page(open, all)
+  expect all == questions(open, seed) and page(whole, all, "C0DE") == page(open, all, "C0DE")
 }
 
 test "the odd room out isn't paired with a closed one that it's most like" (seed: Int) {
@@ -82,15 +82,15 @@ test "the odd room out isn't paired with a closed one that it's most like" (seed
 
 test "the page plays every question, and escapes names" {
   board = board_of("room <b>'Hall: calm, C5\nroom Loft: calm, E5")
-  html = page(board, questions(board, 1))
+  html = page(board, questions(board, 1), "C0DE")
   expect html.count("<audio") == 3 and html.count("<input list=") == 4
   expect html.count("<input") == 5 and html.count("<button") == 1
   expect html.contains(`src="./question-03.wav"`) and not html.contains("<b>")
 }
 
-test "the page is the same whatever the answers are" {
+test "but for its code, the page is the same whatever the answers are" {
   board = board_of(four_rooms)
-  expect page(board, questions(board, 1)) == page(board, questions(board, 2))
+  expect page(board, questions(board, 1), "C0DE") == page(board, questions(board, 2), "C0DE")
 }
 
 // A question about these rooms, which plays nothing.
@@ -99,7 +99,9 @@ fn about(names: [Str]) -> Question {
   Question { number: 1, rooms, calls: [] }
 }
 
-fn answer_for(names: [Str]) -> Text { answer_key([about(names)]).trim_prefix(key_heading) }
+fn answer_for(names: [Str]) -> Text {
+  answer_key([about(names)], "C0DE").trim_prefix("{key_heading}quiz: C0DE\n")
+}
 
 test "a room with a plus in its name isn't taken for two" {
   expect answer_for(["Bar", "Grill"]) == "1. Bar + Grill\n"
@@ -108,7 +110,7 @@ test "a room with a plus in its name isn't taken for two" {
 }
 
 test "the page's list of rooms shows where each name ends" {
-  html = page(board_of("room Bar · Grill: calm, C5\nroom Snug: calm, E5"), [])
+  html = page(board_of("room Bar · Grill: calm, C5\nroom Snug: calm, E5"), [], "C0DE")
   expect html.replace("&quot;", `"`).contains(`The rooms are: "Bar · Grill" · Snug.`)
 }
 

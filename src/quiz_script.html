@@ -27,7 +27,8 @@
       return `${index + 1}. ${names.map(written).join(" + ")}`.trim() + "\n";
     });
 
-    return `listener: ${typedIn(listener)}\n${answers.join("")}`;
+    const code = document.getElementById("code").textContent;
+    return `listener: ${typedIn(listener)}\nquiz: ${code}\n${answers.join("")}`;
   }
 
   listener.addEventListener("input", () => listener.setCustomValidity(""));

@@ -68,7 +68,7 @@ spec fn has_no_other(strikes: [(Int, Pitch)], calls: [Call], step_ms: Int) -> Bo
 }
 
 // The sample at which each bell is struck.
-fn schedule(calls: [Call], step_ms: Int) -> List<(Int, Pitch)> {
+pub fn schedule(calls: [Call], step_ms: Int) -> List<(Int, Pitch)> {
   // Every note of every call is struck on time, and nothing else is.
   claim has_every_note(result, calls, step_ms) and has_no_other(result, calls, step_ms)
 

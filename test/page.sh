@@ -14,6 +14,7 @@ PLAN
 diff - set/answer-key.txt <<'KEY'
 Answer key. Where two rooms ring together, either order is right.
 
+quiz: EBC83274
 1. "Bar + Grill"
 2. The "Loft"
 3. """Snug"""
@@ -57,6 +58,7 @@ grep -v '<' page | base64 -d > sheets
 # Nothing was saved for the listener who gave no name.
 diff - sheets <<'SHEETS'
 listener: Zoé
+quiz: EBC83274
 1. "Bar + Grill"
 2. The "Loft"
 3. """Snug"""
@@ -64,6 +66,7 @@ listener: Zoé
 5. "Bar + Grill" + The "Loft"
 6. """Snug""" + Café · </script>
 listener: Bob B
+quiz: EBC83274
 1. "bar + grill"
 2.
 3. """snug"""
