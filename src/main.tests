@@ -50,6 +50,25 @@ test "rooms that are left out are named, with the reason" with scenarios {
   })
 }
 
+test "a calm room isn't crowded out by one that had another choice" with scenarios {
+  text = """
+    bells: C5
+    minimum difference: 4
+    room Snug: normal
+    room Library: calm
+    retired: E5 - - E5 E5 E5 - - E5 - - E5
+    retired: E5 - - E5 - E5 - - E5 - E5 E5
+    retired: E5 - - - E5 - - - E5 - - E5
+    """
+  stdout = """
+    Room     Urgency  Status  Chime                        Most like  Difference
+    Snug     normal   new     C5 C5 - - C5 - - C5 C5 - C5  Library    6 (rhythm 5, shape 1)
+    Library  calm     new     C5 - C5 - C5 - C5 - - - C5   Snug       6 (rhythm 5, shape 1)
+
+    """
+  with_plan(text, () => { expect run_command("inn") == CommandResult { stdout } })
+}
+
 test "chimes in use that may be mistaken are kept, with a warning" with scenarios {
   text = """
     bells: C5
