@@ -59,6 +59,40 @@ test "one room that's left out counts for more than any that are less urgent" {
   expect shortfall_of([:urgent, :calm, :calm]) < shortfall_of([:urgent, :normal])
 }
 
+// What the innkeeper gets by composing the calm rooms alone, and adding the rest to the saved plan.
+fn in_two_runs(calm_only: Plan, whole: Plan, aim: Aim, seed: Int) -> Composition {
+  var saved = whole
+  for entry in attempt(calm_only, aim, seed, 2).board.entries {
+    saved.put_in_use(entry.room.number, entry.chime)
+  }
+
+  attempt(saved, aim, seed, 2)
+}
+
+type FewRooms = Int where 0 <= it <= 4
+type HighMinimum = Int where 4 <= it <= 8
+
+test "the set is the usual one, unless fewer are left out when the calm rooms go first" (
+  counts: [FewRooms; 3],
+  minimum: HighMinimum,
+  seed: u8,
+) {
+  var text = "bells: C5 E5 A5\nminimum difference: {minimum}\n"
+  for number in 0..=counts[0] { text += "room Calm {number}: calm\n" }
+  calm_only = plan.parse(text)
+  for number in 0..counts[1] { text += "room Normal {number}: normal\n" }
+  for number in 0..counts[2] { text += "room Urgent {number}: urgent\n" }
+  inn = plan.parse(text)
+
+  usual = Aim.all.map(aim => attempt(inn, aim, seed, 2))
+  by_hand = Aim.all.map(aim => in_two_runs(calm_only, inn, aim, seed))
+  best = (usual + by_hand).min_by(set => set.shortfall()) else panic("there are four sets")
+  result = compose(inn, seed, 2)
+  expect result.left_out.map(left => left.room) == best.left_out.map(left => left.room)
+  expect result.board.in_room_order().map(entry => entry.chime)
+    == best.board.in_room_order().map(entry => entry.chime)
+}
+
 test "chimes start on different bells where they can" {
   var text = "bells: C5 D5 E5 G5 A5 C6\n"
   for number in 0..6 { text += "room {number}: urgent\n" }
