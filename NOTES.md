@@ -53,7 +53,10 @@ None.
   - Normal: four to six notes, each 1 to 3 steps after the last, and 1.5 to 2.25 on average.
   - Calm: three to five notes, each 2 to 4 steps after the last, and 2.5 to 3.5 on average.
 - Short, smooth tunes are preferred. If that leaves rooms out, a second attempt prefers longer ones,
-  and is used if it leaves fewer out, counting the most urgent rooms first.
+  and is used if it leaves fewer out, counting the most urgent rooms first. If some are still left
+  out, both attempts are made again in the order calm, urgent, normal. A tie goes to the earliest.
+- Whichever rooms chose first, the report lists the most urgent of those left out first. Its tallies
+  are those of the set that's used.
 - A room is left out without trying other seeds, or uneven tunes outside its pace, since the pace is
   how staff hear the urgency.
 - When two rooms ring together in the quiz, each has a note that the other doesn't strike with it.

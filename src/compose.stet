@@ -1,5 +1,5 @@
-// Chooses a chime for each room that needs one. The most urgent rooms choose first, and each takes
-// the best candidate that the board accepts.
+// Chooses a chime for each room that needs one. The rooms choose in turn, and each takes the best
+// candidate that the board accepts.
 part proofs/compose
 
 import ./board { Board, Entry, Objection, is_acceptable, is_real_clash, refusals_stand }
@@ -19,10 +19,20 @@ pub data Tally {
 }
 
 pub data LeftOut { room: Room, tally: Tally }
+
+// The most urgent of the rooms that are left out come first.
 pub data Composition { board: Board, left_out: List<LeftOut> }
 
 // Short tunes are easier to learn, but they're easier to imitate too, and so crowd others out.
 type Aim = pleasant | roomy
+
+// Which rooms choose first. Calm tunes are the scarcest, so the others can crowd them out.
+type Order = urgent_first | calm_first
+
+table turns_in(order: Order) -> [Urgency; 3] {
+  :urgent_first => [:urgent, :normal, :calm]
+  :calm_first   => [:calm, :urgent, :normal]
+}
 
 type Candidate {
   tune: Chime,
@@ -120,9 +130,22 @@ pub fn compose(plan: Plan, seed: Int, per_rhythm: Size) -> Composition {
     }
   }
 
-  pleasant = attempt(plan, :pleasant, seed, per_rhythm)
+  usual = best_in_order(plan, :urgent_first, seed, per_rhythm)
+  if usual.left_out.is_empty() or not does_order_matter(plan.rooms) { return usual }
+  calm_first = best_in_order(plan, :calm_first, seed, per_rhythm)
+  if calm_first.shortfall() < usual.shortfall() { calm_first } else { usual }
+}
+
+// The two orders give the same set, unless both a calm room and another kind need a chime.
+fn does_order_matter(rooms: [Room]) -> Bool {
+  rooms.any(room => room.in_use is none and room.urgency is :calm)
+    and rooms.any(room => room.in_use is none and room.urgency is not :calm)
+}
+
+fn best_in_order(plan: Plan, order: Order, seed: Int, per_rhythm: Size) -> Composition {
+  pleasant = attempt(plan, order, :pleasant, seed, per_rhythm)
   if pleasant.left_out.is_empty() { return pleasant }
-  roomy = attempt(plan, :roomy, seed, per_rhythm)
+  roomy = attempt(plan, order, :roomy, seed, per_rhythm)
   if roomy.shortfall() < pleasant.shortfall() { roomy } else { pleasant }
 }
 
@@ -132,7 +155,7 @@ fn Composition.shortfall(self) -> List<Int> {
 }
 
 // Within an attempt, a choice is never taken back.
-fn attempt(plan: Plan, aim: Aim, seed: Int, per_rhythm: Size) -> Composition {
+fn attempt(plan: Plan, order: Order, aim: Aim, seed: Int, per_rhythm: Size) -> Composition {
   claim if fails clash { is_real_clash(plan.rooms, clash) }
   claim if succeeds {
     result.board.minimum == plan.minimum and result.board.retired == plan.retired
@@ -150,7 +173,8 @@ fn attempt(plan: Plan, aim: Aim, seed: Int, per_rhythm: Size) -> Composition {
   }
 
   var board = Board(plan.rooms, plan.minimum, plan.retired), left_out = List<LeftOut>()
-  for done, urgency in Urgency.all {
+  turns = turns_in(order)
+  for done, urgency in turns {
     invariant board.minimum == plan.minimum and board.retired == plan.retired
     invariant new_chimes_fit(board.entries, plan.bells)
     invariant every left in left_out { left.room.in_use is none }
@@ -158,7 +182,7 @@ fn attempt(plan: Plan, aim: Aim, seed: Int, per_rhythm: Size) -> Composition {
 
     invariant every any_room: Room {
       times_listed(any_room, board.entries, left_out)
-        == if any_room.in_use is not none or Int(any_room.urgency) < done {
+        == if any_room.in_use is not none or turns[..done].has(any_room.urgency) {
           plan.rooms.count_of(any_room)
         } else {
           0
@@ -192,7 +216,7 @@ fn attempt(plan: Plan, aim: Aim, seed: Int, per_rhythm: Size) -> Composition {
     }
   }
 
-  Composition { board, left_out }
+  Composition { board, left_out: left_out.sorted_by(left => Int(left.room.urgency)) }
 }
 
 fn Pool.new(generated: candidates.Candidates) -> Pool {

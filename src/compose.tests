@@ -41,7 +41,7 @@ test "longer tunes are used if that leaves fewer rooms out" {
   var text = "bells: C5 E5 G5\nminimum difference: 8\n"
   for number in 0..3 { text += "room {number}: urgent\n" }
   inn = plan.parse(text)
-  expect attempt(inn, :pleasant, 1, 100).left_out.size == 1
+  expect attempt(inn, :urgent_first, :pleasant, 1, 100).left_out.size == 1
   expect compose(inn, 1, 100).left_out.is_empty()
 }
 
@@ -62,11 +62,11 @@ test "one room that's left out counts for more than any that are less urgent" {
 // What the innkeeper gets by composing the calm rooms alone, and adding the rest to the saved plan.
 fn in_two_runs(calm_only: Plan, whole: Plan, aim: Aim, seed: Int) -> Composition {
   var saved = whole
-  for entry in attempt(calm_only, aim, seed, 2).board.entries {
+  for entry in attempt(calm_only, :urgent_first, aim, seed, 2).board.entries {
     saved.put_in_use(entry.room.number, entry.chime)
   }
 
-  attempt(saved, aim, seed, 2)
+  attempt(saved, :urgent_first, aim, seed, 2)
 }
 
 type FewRooms = Int where 0 <= it <= 4
@@ -84,7 +84,7 @@ test "the set is the usual one, unless fewer are left out when the calm rooms go
   for number in 0..counts[2] { text += "room Urgent {number}: urgent\n" }
   inn = plan.parse(text)
 
-  usual = Aim.all.map(aim => attempt(inn, aim, seed, 2))
+  usual = Aim.all.map(aim => attempt(inn, :urgent_first, aim, seed, 2))
   by_hand = Aim.all.map(aim => in_two_runs(calm_only, inn, aim, seed))
   best = (usual + by_hand).min_by(set => set.shortfall()) else panic("there are four sets")
   result = compose(inn, seed, 2)
