@@ -851,6 +851,36 @@ test "a closed room's chime still rules tunes out, even for the only open room" 
   })
 }
 
+test "a bell that's a closed room's whole chime isn't in the tally" with scenarios {
+  text = """
+    bells: C5 E5
+    minimum difference: 11
+    room Desk: normal, C5
+    room Front door: normal, E5 - - G5 - - A5
+    room Library: calm, A5 - - F5 - - D5 - - - B4
+    room Kitchen: urgent
+    """
+  stdout = """
+    Room        Urgency  Status  Chime                      Most like   Difference
+    Front door  normal   kept    E5 - - G5 - - A5           Library     6 (rhythm 1, shape 5)
+    Library     calm     kept    A5 - - F5 - - D5 - - - B4  Front door  6 (rhythm 1, shape 5)
+
+    These chimes in use were kept, but may be mistaken:
+      Front door and Library differ by only 6 (rhythm 1, shape 5).
+
+    Left without a chime:
+      Kitchen (urgent)
+        Tried all 25 tunes at that pace: 25 too like another chime, 0 unsafe in an overlap, 0 sharing a beginning.
+    More bells, a lower minimum difference or another --seed may help.
+
+    Closed: Desk
+
+    """
+  with_plan(text, () => {
+    expect run_command("inn --closed Desk") == CommandResult { exit_code: 1, stdout }
+  })
+}
+
 test "closing a room doesn't end a clash" with scenarios {
   with_plan("bells: C5\nroom A: calm, C5 D5 E5\nroom B: calm, C5 D5", () => {
     result = run_command("inn --closed {each("A", "B")}")
