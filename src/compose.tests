@@ -37,6 +37,54 @@ test "a bell that's a call by itself isn't used in a new chime" {
   expect result.board.entries[1..].all(entry => not entry.chime.steps.has(64))
 }
 
+// What rings on a listed bell, apart from any new chimes.
+type Use = nothing | whole_chime | closed_room | being_replaced | retired | longer_chime
+
+test "a listed bell that's a whole chime in use makes no difference" (
+  uses: [Use; 3],
+  urgencies: [Urgency; 2],
+  minimum: SmallMinimum,
+  seed: u8,
+) {
+  var text =
+    "minimum difference: {minimum}\nroom 1: {urgencies[0].name}\nroom 2: {urgencies[1].name}\n"
+  var closed = List<Text>(), replaced = List<Text>(), spare = List<Text>()
+  for index, bell in ["C5", "E5", "A5"] {
+    use = uses[index]
+    if use is not (:whole_chime | :closed_room) { spare.push(bell) }
+    if use is :closed_room { closed.push(bell) }
+    if use is :being_replaced { replaced.push(bell) }
+    text += match use {
+      :nothing => ""
+      :retired => "retired: {bell}\n"
+      :longer_chime => "room {bell}: calm, {bell} - {bell}\n"
+      else => "room {bell}: calm, {bell}\n"
+    }
+  }
+
+  if spare.is_empty() { return }  // A plan needs a bell. This case has a test of its own.
+  inn = plan.parse("bells: C5 E5 A5\n{text}").replacing(replaced).closing(closed)
+  result = compose(inn, seed, 8)
+  fewer = plan.parse("bells: {spare.join(" ")}\n{text}").replacing(replaced).closing(closed)
+  expected = compose(fewer, seed, 8)
+  expect result.board.entries == expected.board.entries and result.left_out == expected.left_out
+}
+
+test "a bell that's only retired, being replaced or part of a chime is still tried" {
+  other = each("retired: E5", "room Desk: urgent, E5", "room Desk: calm, E5 - E5")
+  inn = plan.parse(
+    "bells: C5 E5\nminimum difference: 99\nroom Door: calm, G5 A5\nroom A: urgent\n{other}"
+  )
+  names: List<Text> = if other.ends_with(", E5") { ["Desk"] } else { [] }
+  expect compose(inn.replacing(names), 1, 64).left_out[0].tally.tried == 1248
+}
+
+test "if every bell is a whole chime in use, they're all tried and refused" {
+  inn = plan.parse("bells: C5 E5\nroom Desk: calm, C5\nroom Bar: calm, E5\nroom A: urgent")
+  expect compose(inn, 1, 64).left_out.map(left => left.tally)
+    == [Tally { tried: 1248, is_complete: true, beginning: 1248 }]
+}
+
 test "longer tunes are used if that leaves fewer rooms out" {
   var text = "bells: C5 E5 G5\nminimum difference: 8\n"
   for number in 0..3 { text += "room {number}: urgent\n" }
