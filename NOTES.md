@@ -44,7 +44,7 @@ None.
   imitate it. It names the first such room in the plan.
 - A bell that's struck while it still rings always gets louder.
 - A pitch is written back in one spelling, so G#5 becomes Ab5. Waits after the last note are dropped.
-- A bell that's a whole chime by itself is kept out of new chimes, since they would imitate it.
+- If every listed bell is a whole chime in use, the tallies count the tunes on all of them.
 - A tab inside a room's name is refused, like any other control character.
 - A room's name may have a colon, but not one that's followed by urgent, normal or calm. A comment
   needs a line of its own, and a line ends with LF or CR LF.

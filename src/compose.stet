@@ -87,7 +87,7 @@ spec fn has_tried_all(
   seed: Int,
   per_rhythm: Size,
 ) -> Bool {
-  if candidates.generate(left.room.urgency, plan.bells, per_rhythm, seed) returns tried {
+  if candidates.generate(left.room.urgency, bells_to_try(plan), per_rhythm, seed) returns tried {
     left.tally.tried == tried.tunes.size
       and left.tally.is_complete == tried.is_complete
       and every tune in tried.tunes {
@@ -154,6 +154,17 @@ fn Composition.shortfall(self) -> List<Int> {
   Urgency.all.map(urgency => @left_out.count(left => left.room.urgency == urgency))
 }
 
+// A tune with a bell that's a whole chime in use would imitate that chime, so trying it would only
+// waste the sample. If no other bell is left, they're all tried, for the tally to say what's wrong.
+fn bells_to_try(plan: Plan) -> List<Pitch> {
+  spare = plan.bells.filter(bell => not plan.rooms.any(room => rings_only(room, bell)))
+  if spare.is_empty() { plan.bells } else { spare }
+}
+
+fn rings_only(room: Room, bell: Pitch) -> Bool {
+  room.in_use is some(in_use) and in_use.steps.size == 1 and in_use.steps[0] == bell
+}
+
 // Within an attempt, a choice is never taken back.
 fn attempt(plan: Plan, order: Order, aim: Aim, seed: Int, per_rhythm: Size) -> Composition {
   claim if fails clash { is_real_clash(plan.rooms, clash) }
@@ -191,7 +202,7 @@ fn attempt(plan: Plan, order: Order, aim: Aim, seed: Int, per_rhythm: Size) -> C
 
     rooms = plan.rooms.filter(room => room.urgency == urgency and room.in_use is none)
     if rooms.is_empty() { continue }
-    generated = candidates.generate(urgency, plan.bells, per_rhythm, seed)
+    generated = candidates.generate(urgency, bells_to_try(plan), per_rhythm, seed)
     var pool = Pool(generated)
     spec (entries_before, left_before) = (board.entries, left_out)
     for at, room in rooms {
