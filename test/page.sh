@@ -3,6 +3,47 @@
 set -e
 command -v chromium > /dev/null || { echo 'needs chromium' > "$SKIP_FILE"; exit 0; }
 
+# Opens a saved folder's page, and runs the JavaScript on standard input there. It prints each sheet
+# that's saved, and then anything that's thrown.
+play() {
+  listeners=$(cat)
+  cat "$1/quiz/index.html" - > played.html <<DRIVER
+<script>
+  const boxes = Array.from(document.querySelectorAll("li input"));
+  let saved = "";
+  HTMLAnchorElement.prototype.click = function () {
+    const request = new XMLHttpRequest();
+    request.open("GET", this.href, false);
+    request.send();
+    saved += request.responseText;
+  };
+
+  // Returns true if a sheet was saved.
+  function answer(name, typed) {
+    const before = saved.length;
+    document.querySelector("label input").value = name;
+    boxes.forEach((box, index) => box.value = typed[index] ?? "");
+    document.querySelector("button").click();
+    return saved.length > before;
+  }
+
+  function expectRefused(typed, wrong) {
+    const isRefused = !answer("Cy", typed)
+      && document.activeElement === boxes[wrong]
+      && /pick a room.*leave.*empty/i.test(boxes[wrong].validationMessage)
+      && boxes.every((box, index) => box.value === (typed[index] ?? ""));
+    if (!isRefused) throw "box " + wrong + " should be refused in " + JSON.stringify(typed);
+  }
+
+  try { $listeners } catch (error) { saved += error + "\n"; }
+  document.documentElement.textContent = "\n" + btoa(unescape(encodeURIComponent(saved))) + "\n";
+</script>
+DRIVER
+  timeout 60 chromium --headless --no-sandbox --disable-background-networking \
+    --user-data-dir="$PWD/profile" --dump-dom "file://$PWD/played.html" > page 2> log
+  sed -n '/^[A-Za-z0-9+\/=]*$/p' page | base64 -d
+}
+
 cat > inn <<'PLAN'
 bells: C5
 room Bar + Grill: calm, C5
@@ -23,24 +64,10 @@ quiz: EBC83274
 6. """Snug""" + Café · </script>
 KEY
 
-# This plays the listeners, and shows each sheet that they save in place of the page.
-cat >> set/quiz/index.html <<'DRIVER'
-<script>
-  let saved = "";
-  HTMLAnchorElement.prototype.click = function () {
-    const request = new XMLHttpRequest();
-    request.open("GET", this.href, false);
-    request.send();
-    saved += request.responseText;
-  };
-
-  function answer(name, typed) {
-    document.querySelector("label input").value = name;
-    document.querySelectorAll("li input").forEach((box, index) => box.value = typed[index] ?? "");
-    document.querySelector("button").click();
-  }
-
+play set > sheets <<'LISTENERS'
   answer(" \u200b", ["Bar + Grill"]);
+  expectRefused(["Bar + Grill", "?", "", "Dinning room"], 1);
+  expectRefused(["Bar + Grill", "", "", "Dinning room"], 3);
   answer("Zoé", [
     "Bar + Grill", 'The "Loft"', '"Snug"', "Café · <\/script>",
     "Bar + Grill", 'The "Loft"', '"Snug"', "Café · <\/script>",
@@ -48,14 +75,9 @@ cat >> set/quiz/index.html <<'DRIVER'
   answer(" Bob\u2028B\u001b ", [
     '"bar + grill"', " ", '"snug"', '"Café · <\/script>"', "", ' "Snug" ', '"Snug"', '"Snug"',
   ]);
-  document.documentElement.textContent = "\n" + btoa(unescape(encodeURIComponent(saved))) + "\n";
-</script>
-DRIVER
-timeout 60 chromium --headless --no-sandbox --disable-background-networking \
-  --user-data-dir="$PWD/profile" --dump-dom "file://$PWD/set/quiz/index.html" > page 2> log
-grep -v '<' page | base64 -d > sheets
+LISTENERS
 
-# Nothing was saved for the listener who gave no name.
+# Nothing was saved for the listener who gave no name, or for those who named no room.
 diff - sheets <<'SHEETS'
 listener: Zoé
 quiz: EBC83274
