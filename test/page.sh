@@ -106,3 +106,69 @@ Missed:
   Bar + Grill: 1 of 4
   Café · </script>: 1 of 4
 MARKS
+
+# These names' capitals, accents and quotes are easily mistaken, and some differ in little else.
+cat > inn <<'PLAN'
+bells: C5
+room Dining room: calm, C4
+room Straße: calm, D4
+room ΟΔΟΣ ᾀ: calm, E4
+room Işık: calm, F4
+room Işik: calm, G4
+room İpek: calm, A4
+room Café: calm, B4
+room Cafe: calm, C5
+room Snug: calm, D5
+room "Snug": calm, E5
+room Snug + Cafe: calm, F5
+room Attic: calm, G5
+PLAN
+"$PROGRAM" inn --closed Attic --out odd > report
+{ echo '<pre id="key">'; cat odd/answer-key.txt; echo '</pre>'; } >> odd/quiz/index.html
+
+# Each room is known in any case or spacing, so these listeners get all the lone calls right.
+play odd > sheets <<'LISTENERS'
+  const right = document.getElementById("key").textContent.match(/(?<=^\d+\. ).*/gm).slice(0, 11)
+    .map(name => name.startsWith('"') ? name.slice(1, -1).replaceAll('""', '"') : name);
+  const typings = [
+    name => name,
+    name => name.toLowerCase(),
+    name => name.replace(/[^ı]/g, c => c.toUpperCase()),
+    name => name.replace("Σ", "σ").replace("ß", "ẞ").normalize("NFD"),
+    name => "\u00a0" + name.replaceAll(" ", " \u200b\u3000") + "\u00ad\u0085",
+  ];
+  typings.forEach((typing, index) => answer("Typist " + index, right.map(typing)));
+LISTENERS
+"$PROGRAM" inn --key odd/answer-key.txt --mark sheets > marks
+test "$(grep -c '^Typist [0-4]: 11 of 23$' marks)" = 5
+
+# Whatever else is typed, for a room or a listener, the page refuses it or saves what can be marked.
+play odd > sheets <<'LISTENERS'
+  const names = Array.from(document.querySelectorAll("option"), option => option.value);
+  const slips = [..."?#.+\"' \t\0\u001b\u0085\u00ad\u200e\u2028\u0301\ufeff\u{10fe80}\ud800eıß", "", "Attic"];
+  let seed = 1;
+  const below = limit => (seed = seed * 48271 % 2147483647) % limit;
+  function mistyped(name) {
+    const at = below(name.length + 1);
+    return name.slice(0, at) + slips[below(slips.length)] + name.slice(at + below(2));
+  }
+
+  for (let number = 0; number < 1000; number++) {
+    const typed = boxes.map(() => names[below(names.length)]), wrong = below(boxes.length);
+    typed[wrong] = mistyped(typed[wrong]);
+    if (!answer(mistyped("Ann") + " " + number, typed)) {
+      typed[wrong] = boxes[wrong].value;
+      expectRefused(typed, wrong);
+    }
+  }
+
+  for (const name of ["Attic", "Diningroom", "Snug + Café", "Ipek"]) expectRefused(["", name], 1);
+LISTENERS
+"$PROGRAM" inn --key odd/answer-key.txt --mark sheets > marks
+test "$(grep -ac ' of 23$' marks)" -ge 100
+
+# A quiz with no questions can't be marked, so its page saves nothing.
+printf 'bells: C5\nroom Desk: calm, C5\nroom Snug: urgent\n' > inn
+"$PROGRAM" inn --closed Desk --out empty > report || test $? = 1
+echo 'saved += answer("Ann", [])' | play empty > sheets
+test "$(cat sheets)" = false
