@@ -27,6 +27,7 @@ None.
 13. The quiz never plays or offers a closed room, and asks every open room that has a chime.
 14. Closing a room never changes its chime, or drops it from the saved plan.
 15. A sheet that names one quiz is never marked against another's key.
+16. Any sheet that the page saves can be marked against its own key.
 
 ## Other rules
 
@@ -87,5 +88,5 @@ None.
   character. Each file has to name a listener before its first answer.
 - Marking needs only the names from the plan, so a room needn't have a chime there. It ignores
   `--seed`, and prints its counts without commas.
-- Each box on the quiz's page is for one room. The page won't save without a listener's name, but it
-  saves a misspelled room as it was typed, and marking then refuses that line.
+- Each box on the quiz's page is for one room, which may be typed in quotes. It's saved as the plan
+  spells it. The page won't save without a listener's name, or if the quiz has no questions.

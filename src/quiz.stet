@@ -157,7 +157,7 @@ fn offered(board: Board) -> List<Text> {
 const script: Html = embed "quiz_script.html"
 
 // A page that plays the questions from its own folder, and saves the listener's answers. It can
-// also be printed as an answer sheet.
+// also be printed as an answer sheet. With no questions, there's nothing that could be marked.
 pub fn page(board: Board, all: [Question], quiz_code: Str) -> Text {
   var items = List<Html>()
   for question in all {
@@ -195,7 +195,7 @@ pub fn page(board: Board, all: [Question], quiz_code: Str) -> Text {
     <datalist id="rooms">{choices}</datalist>
     <ol>
     {items}</ol>
-    <p><button id="save" type="button">Save my answers</button></p>
+    <p><button id="save" type="button" disabled={all.is_empty()}>Save my answers</button></p>
     {script}</html>
 
     """

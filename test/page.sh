@@ -89,10 +89,10 @@ quiz: EBC83274
 6. """Snug""" + Café · </script>
 listener: Bob B
 quiz: EBC83274
-1. "bar + grill"
+1. "Bar + Grill"
 2.
-3. """snug"""
-4. "Café · </script>"
+3. """Snug"""
+4. Café · </script>
 5. """Snug"""
 6. """Snug""" + """Snug"""
 SHEETS
