@@ -276,6 +276,52 @@ test "a room can be added to the saved plan without changing any other" with sce
   })
 }
 
+test "the saved plan keeps its comments, and is the same when it's saved again" with scenarios {
+  text = """
+    # The Heron
+    bells: C5 D5 E5 G5 A5 C6
+    # Too like the kettle
+    retired: A5 A5 A5 A5
+    room Front door: normal, E5 - - C5
+
+    # Ground floor
+    # room Cellar: calm, C5 - - G5 - - C6
+
+    room Kitchen: urgent, C5 D5 E5 A5
+    room Snug: normal, G5 D5 - G5 C6 - G5
+    # Checked in May
+
+    """
+  saved = """
+    # The Heron
+    bells: C5 D5 E5 G5 A5 C6
+    minimum difference: 4
+    step: 180 ms
+
+    room Front door: normal, E5 - - C5
+    # Ground floor
+    # room Cellar: calm, C5 - - G5 - - C6
+    room Kitchen: urgent, C5 D5 E5 A5
+    room Snug: normal, G5 D5 - G5 C6 - G5
+    # Too like the kettle
+    retired: A5 A5 A5 A5
+    # Checked in May
+
+    """
+  stdout = """
+    Room        Urgency  Status  Chime               Most like  Difference
+    Front door  normal   kept    E5 - - C5           Kitchen    7 (rhythm 3, shape 4)
+    Kitchen     urgent   kept    C5 D5 E5 A5         Snug       6 (rhythm 2, shape 4)
+    Snug        normal   kept    G5 D5 - G5 C6 - G5  Kitchen    6 (rhythm 2, shape 4)
+
+    """
+  with_plan(text, () => {
+    expect run_command("inn --out set") == CommandResult { stdout }
+    expect run_command("set/plan.txt --out again") == CommandResult { stdout }
+    expect read_file("set/plan.txt") == saved and read_file("again/plan.txt") == saved
+  })
+}
+
 test "the answer key says what each question plays" with scenarios {
   calls = Map.of_pairs([("Hall", "C5"), ("Loft", "E5"), ("Yard", "G5")])
   var text = "bells: C5\n"
