@@ -1,3 +1,4 @@
+import random
 import ./answers
 import ./difference
 import ./samples { Closings, FewTunes, Tune }
@@ -159,4 +160,67 @@ test "a sheet is marked against a key just if their quizzes have the same sounds
   }
 
   expect is_same_quiz
+}
+
+// A line of a plan as it's typed, and how it begins once it's saved.
+table Line     | typed: Str                 | saved: Str {
+  bells        | "Bells : E5 C5"            | "bells:"
+  minimum      | "minimum difference: 1"    | "minimum difference:"
+  step         | "step: 90"                 | "step:"
+  kept_room    | "room Door: calm, A5 - G5" | "room Door:"
+  new_room     | "room #2: calm"            | "room #2:"
+  closed_room  | "room Barn: calm, B5"      | "room Barn:"
+  retired      | "retired: G#5"             | "retired: Ab5\n"
+  same_retired | "retired: Ab5 -"           | "retired: Ab5\n"
+  door_retired | "retired: A5 - G5"         | "retired: A5 - G5\n"
+}
+
+table Remark | text: Str {
+  bare       | "#"
+  spaced     | "#  Café \t ## 2"
+  room       | "# room Cellar: calm, C5 - G5"
+  setting    | "#step: 100"
+}
+
+// The comments that are directly above the line that begins this way.
+fn comments_above(start: Str, saved: Str) -> List<Text> {
+  (before, some(_)) = "\n{saved}".cut_text("\n{start}") else return []
+  lines = before.split('\n').list()
+  first = lines.find_last_where(line => not line.starts_with("#")) else -1
+  lines[first + 1..].map(line => "{line}")
+}
+
+test "each comment stays above its line, however often the plan is saved and reused" (
+  above: [List<Remark>; 9],
+  at_end: List<Remark>,
+  is_windows: Bool,
+  replaces: [Bool; 3],
+  seed: u8,
+) {
+  var lines = copy Line.all, rng = random.new(seed)
+  rng.shuffle(edit lines)
+  var text = "", expected = Map<Text, List<Text>>()
+  for index, line in lines {
+    for remark in above[index] { text += " {remark.text}\n\n" }
+    if line is :door_retired and above[index].is_empty() { continue }
+    text += "{line.typed}\n"
+    expected.get_or_insert(line.saved, []).append(above[index].map(remark => "{remark.text}"))
+  }
+
+  text += at_end.map(remark => remark.text).join("\n")
+  if is_windows { text = "\u{feff}" + text.replace("\n", "\r\n") }
+  for index, is_replacing in replaces {
+    before = plan.parse(text)
+    has_chime = before.rooms.any(room => room.name == "Door" and room.in_use is not none)
+    names: List<Text> = if is_replacing and has_chime { ["Door"] } else { [] }
+    inn = before.replacing(names).closing(["Barn"])
+    saved = next_plan(inn, compose.compose(inn, seed, 2)).written()
+    for start, comments in expected { expect comments_above(start, saved) == comments }
+    expect comments_above("end", "{saved}end") == at_end.map(remark => "{remark.text}")
+    expect saved.lines().count(line => line.starts_with("#"))
+      == above.sum(remarks => remarks.size) + at_end.size
+
+    if index > 0 and names.is_empty() { expect saved == text }
+    text = saved
+  }
 }
