@@ -28,6 +28,7 @@ None.
 14. Closing a room never changes its chime, or drops it from the saved plan.
 15. A sheet that names one quiz is never marked against another's key.
 16. Any sheet that the page saves can be marked against its own key.
+17. However often a plan is saved and reused, it keeps every comment.
 
 ## Other rules
 
@@ -72,6 +73,8 @@ None.
 - A retired chime only rules tunes out. It doesn't affect which of the others is preferred.
 - The saved plan lists the plan's own retired chimes, and then those just retired, in room order. A
   tune is listed once, but the same tune in another key is listed too.
+- A comment is saved without the white space at its ends, and blank lines aren't kept. One above a
+  replaced room stays with the room, and not with its old chime.
 - A closed room's chime will ring again, so rules 3 and 4 count it like any other. Closing a room
   never changes which chimes are composed, which rooms are left out, or their tallies.
 - Warnings are worked out among the open rooms alone. So there's none for an imitation that needs a

@@ -1,5 +1,5 @@
-// The innkeeper's plan: her bells, her rooms, the chimes that they already have and those that she
-// has retired. README.md describes the file.
+// The innkeeper's plan: her bells, her rooms, the chimes that they already have, those that she has
+// retired, and her comments. README.md describes the file.
 part plan_meaning
 
 import unicode
@@ -28,12 +28,19 @@ pub type StepMs = Int where 20 <= it <= 2000
 pub const default_minimum = 4
 pub const default_step_ms = 180
 
+// What a line of the plan gives. A room goes by its number, and `end` is after the last line.
+pub type Subject = bells | minimum | step | room(Int) | retired(Chime) | end
+
+// `text` begins with its #, and `above` is the next line that isn't blank or a comment.
+pub data Comment { text: Text, above: Subject }
+
 pub type Plan {
   pub readonly bells: List<Pitch>,
   pub readonly minimum: Minimum,
   pub readonly step_ms: StepMs,
   pub readonly rooms: List<Room>,
   pub readonly retired: List<Chime>,
+  pub readonly comments: List<Comment>,
 }
   claim is_numbered(@rooms)
   claim have_own_names(@rooms)
@@ -89,7 +96,7 @@ pub fn parse(text: Str) -> Plan {
   claim if succeeds { has_bells(written, result.bells) }
   claim if succeeds { has_minimum(written, result.minimum) }
 
-  var draft = Draft {}
+  var draft = Draft {}, comments = List<Comment>(), waiting = List<Text>()
   lines = text.trim_prefix("\u{feff}").lines()
   for index, padded in lines {
     invariant has_rooms(lines[..index], draft.rooms)
@@ -112,8 +119,15 @@ pub fn parse(text: Str) -> Plan {
       fail Mistake { line: index + 1, message: "a line has to end with LF or CR LF" }
     }
 
-    if line.is_empty() or line.starts_with("#") { continue }
-    draft.read_line(line) catch e { fail Mistake { line: index + 1, message: e.message } }
+    if line.is_empty() { continue }
+    if line.starts_with("#") {
+      waiting.push(line)
+      continue
+    }
+
+    above = draft.read_line(line) catch e { fail Mistake { line: index + 1, message: e.message } }
+    comments.append(waiting.map(remark => Comment { text: remark, above }))
+    waiting.clear()
   }
 
   bells = draft.bells else fail Mistake { line: none, message: "there's no \"bells:\" line" }
@@ -124,6 +138,7 @@ pub fn parse(text: Str) -> Plan {
     step_ms: draft.step_ms else default_step_ms,
     rooms: draft.rooms,
     retired: draft.retired,
+    comments: comments + waiting.map(remark => Comment { text: remark, above: :end }),
   }
 }
 
@@ -132,7 +147,7 @@ pub fn is_line_break(c: Char) -> Bool {
   c is '\r' | '\u{b}' | '\u{c}' | '\u{85}' | '\u{2028}' | '\u{2029}'
 }
 
-fn Draft.read_line(edit self, line: Str) {
+fn Draft.read_line(edit self, line: Str) -> Subject {
   proved require not line.starts_with("#")
   claim if succeeds and is_room_line(line) {
     @rooms.last() is some(room) and @rooms == old @rooms + [room] and describes(line, room)
@@ -167,15 +182,29 @@ fn Draft.read_line(edit self, line: Str) {
   (before, some(after)) = line.cut_last(':') else fail unknown_line()
   (key, value) = (unicode.trim(before), unicode.trim(after))
   match key.lower_ascii() {
-    "bells" if @bells is none => @bells = parse_bells(value)
-    "minimum difference" if @minimum is none => @minimum = parse_minimum(value)
-    "step" if @step_ms is none => @step_ms = parse_step(value)
+    "bells" if @bells is none => {
+      @bells = parse_bells(value)
+      :bells
+    }
+    "minimum difference" if @minimum is none => {
+      @minimum = parse_minimum(value)
+      :minimum
+    }
+    "step" if @step_ms is none => {
+      @step_ms = parse_step(value)
+      :step
+    }
     "bells" | "minimum difference" | "step" => fail BadLine { message: "\"{key}\" is given twice" }
-    "retired" => @retired.push(parse_chime(value, after: "colon"))
+    "retired" => {
+      tune = parse_chime(value, after: "colon")
+      @retired.push(tune)
+      :retired(tune)
+    }
     else => {
       (word, name) = key.cut(' ')
       if word.lower_ascii() != "room" { fail unknown_line() }
       @add_room(unicode.trim(name else fail no_name()), value)
+      :room(@rooms.size)
     }
   }
 }
@@ -380,11 +409,27 @@ pub fn Plan.written(self) -> Text {
   claim every room in @rooms { result.contains(room.line()) }
   claim every tune in @retired { result.contains(retired_line(tune)) }
 
-  var text = "bells: {@bells.map(bell => pitch.name(bell)).join(" ")}\n"
-  text += "minimum difference: {@minimum}\nstep: {@step_ms} ms\n\n"
-  for room in @rooms { text += room.line() }
-  for tune in Set.of(@retired).keys() { text += retired_line(tune) }
-  text
+  groups = @comments.group_by(comment => comment.above)
+  var text = comment_lines(groups, :bells)
+  text += "bells: {@bells.map(bell => pitch.name(bell)).join(" ")}\n"
+  text += comment_lines(groups, :minimum) + "minimum difference: {@minimum}\n"
+  text += comment_lines(groups, :step) + "step: {@step_ms} ms\n\n"
+  for room in @rooms {
+    text += comment_lines(groups, :room(room.number)) + room.line()
+  }
+
+  for tune in Set.of(@retired).keys() {
+    text += comment_lines(groups, :retired(tune)) + retired_line(tune)
+  }
+
+  text + comment_lines(groups, :end)
+}
+
+fn comment_lines(groups: Map<Subject, List<Comment>>, above: Subject) -> Text {
+  group = groups.get(above) else return ""
+  var lines = ""
+  for comment in group { lines += comment.text + "\n" }
+  lines
 }
 
 fn retired_line(tune: Chime) -> Text {

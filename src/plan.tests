@@ -20,6 +20,7 @@ test "a whole plan is read" {
       Room { number: 2, name: "#4: the attic", urgency: :calm, in_use: attic },
     ],
     retired: [],
+    comments: [Comment { text: "# The Heron", above: :bells }],
   }
 }
 
