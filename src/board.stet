@@ -160,6 +160,19 @@ pub proof fn refusals_stand(earlier: [Entry], later: [Entry], retired: [Chime], 
   }
 }
 
+// A tune can't strike a bell that's a whole chime, since that chime would be heard inside it.
+pub proof fn lone_bells_are_refused(entries: [Entry], retired: [Chime], minimum: Int) {
+  claim every tune: Chime {
+    every entry in entries {
+      if entry.chime.steps.size == 1 and tune.steps.has(entry.chime.steps[0]) {
+        not is_acceptable(entries, retired, tune, minimum)
+      }
+    }
+  } by {
+    overlap.lone_note_is_imitated(entry.chime, tune)
+  }
+}
+
 // Gives the room this chime, or else returns the reason not to.
 pub fn Board.offer(edit self, room: Room, candidate: Chime) -> Objection? {
   require room.in_use is none

@@ -87,13 +87,14 @@ spec fn has_tried_all(
   seed: Int,
   per_rhythm: Size,
 ) -> Bool {
-  if candidates.generate(left.room.urgency, bells_to_try(plan), per_rhythm, seed) returns tried {
-    left.tally.tried == tried.tunes.size
-      and left.tally.is_complete == tried.is_complete
-      and every tune in tried.tunes {
-        not is_acceptable(board.entries, plan.retired, tune, plan.minimum)
-      }
-  }
+  (urgency, bells) = (left.room.urgency, bells_to_try(plan))
+  if not (candidates.generate(urgency, bells, per_rhythm, seed) returns _) { return false }
+  tried = candidates.generate(urgency, bells, per_rhythm, seed)
+  left.tally.tried == tried.tunes.size
+    and left.tally.is_complete == tried.is_complete
+    and every tune in tried.tunes {
+      not is_acceptable(board.entries, plan.retired, tune, plan.minimum)
+    }
 }
 
 // `per_rhythm` limits the search. It's how many melodies to try in each rhythm.
@@ -128,6 +129,8 @@ pub fn compose(plan: Plan, seed: Int, per_rhythm: Size) -> Composition {
         }
       }
     }
+  } by {
+    complete_searches_miss_nothing(result, plan, seed, per_rhythm)
   }
 
   usual = best_in_order(plan, :urgent_first, seed, per_rhythm)
@@ -157,6 +160,12 @@ fn Composition.shortfall(self) -> List<Int> {
 // A tune with a bell that's a whole chime in use would imitate that chime, so trying it would only
 // waste the sample. If no other bell is left, they're all tried, for the tally to say what's wrong.
 fn bells_to_try(plan: Plan) -> List<Pitch> {
+  claim result.is_empty() == plan.bells.is_empty()
+  claim every bell in result { plan.bells.has(bell) }
+  claim every bell in plan.bells {
+    result.has(bell) or any room in plan.rooms { rings_only(room, bell) }
+  }
+
   spare = plan.bells.filter(bell => not plan.rooms.any(room => rings_only(room, bell)))
   if spare.is_empty() { plan.bells } else { spare }
 }
@@ -185,6 +194,7 @@ fn attempt(plan: Plan, order: Order, aim: Aim, seed: Int, per_rhythm: Size) -> C
 
   var board = Board(plan.rooms, plan.minimum, plan.retired), left_out = List<LeftOut>()
   turns = turns_in(order)
+  bells = bells_to_try(plan)
   for done, urgency in turns {
     invariant board.minimum == plan.minimum and board.retired == plan.retired
     invariant new_chimes_fit(board.entries, plan.bells)
@@ -200,9 +210,11 @@ fn attempt(plan: Plan, order: Order, aim: Aim, seed: Int, per_rhythm: Size) -> C
         }
     }
 
+    prove not turns[..done].has(urgency) and turns[..done + 1] == turns[..done] + [urgency]
     rooms = plan.rooms.filter(room => room.urgency == urgency and room.in_use is none)
     if rooms.is_empty() { continue }
-    generated = candidates.generate(urgency, bells_to_try(plan), per_rhythm, seed)
+    generated = candidates.generate(urgency, bells, per_rhythm, seed)
+    prove every tune in generated.tunes { candidates.uses_only(tune, plan.bells) }
     var pool = Pool(generated)
     spec (entries_before, left_before) = (board.entries, left_out)
     for at, room in rooms {

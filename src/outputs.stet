@@ -141,6 +141,7 @@ spec fn is_filled_in(next: Plan, inn: Plan, entries: [Entry]) -> Bool {
     and next.minimum == inn.minimum
     and next.step_ms == inn.step_ms
     and next.retired == inn.retired
+    and next.comments == inn.comments
     and next.rooms.size == inn.rooms.size
     and every index, room in inn.rooms {
       (next.rooms[index] == room or any entry in entries { entry.room == room })

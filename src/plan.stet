@@ -42,8 +42,18 @@ pub type Plan {
   pub readonly retired: List<Chime>,
   pub readonly comments: List<Comment>,
 }
+  claim not @bells.is_empty()
   claim is_numbered(@rooms)
   claim have_own_names(@rooms)
+  claim every comment in @comments { has_line_for(comment.above, @rooms, @retired) }
+
+spec fn has_line_for(subject: Subject, rooms: [Room], retired: [Chime]) -> Bool {
+  match subject {
+    :room(number) => 1 <= number <= rooms.size
+    :retired(tune) => retired.has(tune)
+    else => true
+  }
+}
 
 pub spec fn is_numbered(rooms: [Room]) -> Bool {
   every index, room in rooms { room.number == index + 1 }
@@ -87,6 +97,7 @@ type Draft {
 }
   claim is_numbered(@rooms)
   claim have_own_names(@rooms)
+  claim if @bells is some(bells) { not bells.is_empty() }
   claim every room in @rooms { @name_keys.has(name_key(room.name)) }
 
 pub fn parse(text: Str) -> Plan {
@@ -95,6 +106,9 @@ pub fn parse(text: Str) -> Plan {
   claim if succeeds { has_retired(written, result.retired) }
   claim if succeeds { has_bells(written, result.bells) }
   claim if succeeds { has_minimum(written, result.minimum) }
+  claim if succeeds {
+    result.comments.map(comment => comment.text) == comments_in(written)
+  }
 
   var draft = Draft {}, comments = List<Comment>(), waiting = List<Text>()
   lines = text.trim_prefix("\u{feff}").lines()
@@ -112,6 +126,9 @@ pub fn parse(text: Str) -> Plan {
     } else {
       lacks(lines[..index], "minimum difference")
     }
+
+    invariant comments.map(comment => comment.text) + waiting == comments_in(lines[..index])
+    invariant every comment in comments { has_line_for(comment.above, draft.rooms, draft.retired) }
 
     line = unicode.trim(padded)
     prove lines[..index + 1] == lines[..index] + [padded]
@@ -153,6 +170,7 @@ fn Draft.read_line(edit self, line: Str) -> Subject {
     @rooms.last() is some(room) and @rooms == old @rooms + [room] and describes(line, room)
   }
 
+  claim if succeeds { has_line_for(result, @rooms, @retired) }
   claim if succeeds and not is_room_line(line) { @rooms == old @rooms }
   claim if succeeds {
     if setting_in(line, "retired") is not none {
@@ -223,7 +241,7 @@ fn not_a_pitch(word: Str) -> BadLine {
 
 // Returns each pitch once, from low to high.
 fn parse_bells(value: Str) -> List<Pitch> {
-  claim if succeeds { lists_bells(value, result) }
+  claim if succeeds { lists_bells(value, result) and not result.is_empty() }
 
   var bells = List<Pitch>()
   words = value.words().list()
@@ -320,6 +338,7 @@ pub fn Plan.replacing(self, names: [Text]) -> Plan {
   // Only the rooms that are named lose their chimes.
   claim if succeeds {
     (result.bells, result.minimum, result.step_ms) == (@bells, @minimum, @step_ms)
+      and result.comments == @comments
       and result.rooms.size == @rooms.size
       and every index, room in @rooms {
         result.rooms[index]
@@ -372,6 +391,7 @@ pub fn Plan.closing(self, names: [Text]) -> Plan {
   // Only the rooms that are named are closed, and nothing else changes.
   claim if succeeds {
     (result.bells, result.minimum, result.step_ms) == (@bells, @minimum, @step_ms)
+      and result.comments == @comments
       and result.retired == @retired
       and result.rooms.size == @rooms.size
       and every index, room in @rooms {
@@ -408,17 +428,32 @@ pub fn Plan.put_in_use(edit self, number: Int, in_use: Chime) { @rooms[number - 
 pub fn Plan.written(self) -> Text {
   claim every room in @rooms { result.contains(room.line()) }
   claim every tune in @retired { result.contains(retired_line(tune)) }
+  claim every comment in @comments { result.contains(comment.text + "\n") }
 
   groups = @comments.group_by(comment => comment.above)
   var text = comment_lines(groups, :bells)
   text += "bells: {@bells.map(bell => pitch.name(bell)).join(" ")}\n"
   text += comment_lines(groups, :minimum) + "minimum difference: {@minimum}\n"
   text += comment_lines(groups, :step) + "step: {@step_ms} ms\n\n"
-  for room in @rooms {
+  for done, room in @rooms {
+    invariant every comment in @comments {
+      if has_line_for(comment.above, @rooms[..done], []) and comment.above is not :end {
+        text.contains(comment.text + "\n")
+      }
+    }
+
     text += comment_lines(groups, :room(room.number)) + room.line()
   }
 
-  for tune in Set.of(@retired).keys() {
+  tunes = Set.of(@retired).keys()
+  for done, tune in tunes {
+    invariant every earlier in tunes[..done] { text.contains(retired_line(earlier)) }
+    invariant every comment in @comments {
+      if has_line_for(comment.above, @rooms, tunes[..done]) and comment.above is not :end {
+        text.contains(comment.text + "\n")
+      }
+    }
+
     text += comment_lines(groups, :retired(tune)) + retired_line(tune)
   }
 
@@ -426,6 +461,10 @@ pub fn Plan.written(self) -> Text {
 }
 
 fn comment_lines(groups: Map<Subject, List<Comment>>, above: Subject) -> Text {
+  claim if groups.get(above) is some(all) {
+    every comment in all { result.contains(comment.text + "\n") }
+  }
+
   group = groups.get(above) else return ""
   var lines = ""
   for comment in group { lines += comment.text + "\n" }

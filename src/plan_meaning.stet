@@ -15,6 +15,10 @@ spec fn has_retired(lines: [Str], retired: [Chime]) -> Bool {
     and every i, tune in retired { retires(unicode.trim(retired_lines[i]), tune) }
 }
 
+spec fn comments_in(lines: [Str]) -> [Str] {
+  lines.map(line => unicode.trim(line)).filter(line => line.starts_with("#"))
+}
+
 spec fn retires(line: Str, tune: Chime) -> Bool {
   opaque
   setting_in(line, "retired") is some(value) and tune.is_written_as(value)

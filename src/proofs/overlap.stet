@@ -87,3 +87,14 @@ pub proof fn imitations_are_inside_or_joint() {
     inside_or_joint(target, a, b)
   }
 }
+
+// A chime of one note is imitated by any tune that strikes its bell, while the other ring is later.
+pub proof fn lone_note_is_imitated(target: Chime, a: Chime) {
+  claim if target.steps.size == 1 and a.steps.has(target.steps[0]) {
+    not never_needed(target, a, a)
+  }
+
+  if target.steps.size == 1 and a.steps.find(target.steps[0]) is some(step) {
+    prove imitate_at(target, a, -step, a, 1) and not strikes_all(target, a, 1)
+  }
+}
