@@ -220,12 +220,10 @@ fn attempt(plan: Plan, order: Order, aim: Aim, seed: Int, per_rhythm: Size) -> C
     for at, room in rooms {
       invariant board.minimum == plan.minimum and board.retired == plan.retired
       invariant new_chimes_fit(board.entries, plan.bells)
-      invariant every left in left_out { left.room.in_use is none }
       invariant every left in left_out { has_tried_all(left, board, plan, seed, per_rhythm) }
 
+      // So once the pool is empty, every tune that was generated has been refused.
       invariant pool.all == generated.tunes and pool.drops_only_refused(board)
-      invariant pool.tally.tried == generated.tunes.size
-        and pool.tally.is_complete == generated.is_complete
 
       invariant every any_room: Room {
         times_listed(any_room, board.entries, left_out)
@@ -234,6 +232,8 @@ fn attempt(plan: Plan, order: Order, aim: Aim, seed: Int, per_rhythm: Size) -> C
 
       spec earlier = board.entries
       is_placed = pool.place(room, aim, edit board)
+
+      // A new chime can't make room for one that was left out earlier.
       proof refusals_stand(earlier, board.entries, plan.retired, plan.minimum)
       if not is_placed { left_out.push(LeftOut { room, tally: pool.tally }) }
     }

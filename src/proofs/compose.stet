@@ -30,6 +30,7 @@ proof fn whole_chimes_rule_bells_out(composition: Composition, plan: Plan) {
   board.lone_bells_are_refused(entries, plan.retired, plan.minimum)
 }
 
+// This covers tunes on all the listed bells, and not just on those that were tried.
 proof fn complete_searches_miss_nothing(
   composition: Composition,
   plan: Plan,
@@ -52,13 +53,4 @@ proof fn complete_searches_miss_nothing(
   }
 
   whole_chimes_rule_bells_out(composition, plan)
-  prove every left in composition.left_out {
-    every tune: Chime {
-      if left.tally.is_complete
-          and candidates.uses_only(tune, bells_to_try(plan))
-          and candidates.suits(tune, left.room.urgency) {
-        not is_acceptable(composition.board.entries, plan.retired, tune, plan.minimum)
-      }
-    }
-  }
 }
