@@ -26,7 +26,7 @@ pub data Composition { board: Board, left_out: List<LeftOut> }
 // Short tunes are easier to learn, but they're easier to imitate too, and so crowd others out.
 type Aim = pleasant | roomy
 
-// Which rooms choose first. Calm tunes are the scarcest, so the others can crowd them out.
+// Which rooms choose first. Calm rooms that choose last may be crowded out by the others.
 type Order = urgent_first | calm_first
 
 table turns_in(order: Order) -> [Urgency; 3] {

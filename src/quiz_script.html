@@ -36,7 +36,7 @@
 
   function sheet() {
     const answers = Array.from(document.querySelectorAll("ol > li"), (question, index) => {
-      const names = Array.from(question.querySelectorAll("input"), roomIn).filter(name => name !== "");
+      const names = Array.from(question.querySelectorAll("input"), roomIn).filter(Boolean);
       return `${index + 1}. ${names.map(written).join(" + ")}`.trim() + "\n";
     });
 

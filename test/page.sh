@@ -145,7 +145,9 @@ test "$(grep -c '^Typist [0-4]: 11 of 23$' marks)" = 5
 # Whatever else is typed, for a room or a listener, the page refuses it or saves what can be marked.
 play odd > sheets <<'LISTENERS'
   const names = Array.from(document.querySelectorAll("option"), option => option.value);
-  const slips = [..."?#.+\"' \t\0\u001b\u0085\u00ad\u200e\u2028\u0301\ufeff\u{10fe80}\ud800eıß", "", "Attic"];
+  const slips = [
+    ..."?#.+\"' \t\0\u001b\u0085\u00ad\u200e\u2028\u0301\ufeff\u{10fe80}\ud800eıß", "", "Attic",
+  ];
   let seed = 1;
   const below = limit => (seed = seed * 48271 % 2147483647) % limit;
   function mistyped(name) {
