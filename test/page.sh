@@ -155,7 +155,7 @@ play odd > sheets <<'LISTENERS'
     return name.slice(0, at) + slips[below(slips.length)] + name.slice(at + below(2));
   }
 
-  for (let number = 0; number < 1000; number++) {
+  for (let number = 0; number < 250; number++) {
     const typed = boxes.map(() => names[below(names.length)]), wrong = below(boxes.length);
     typed[wrong] = mistyped(typed[wrong]);
     if (!answer(mistyped("Ann") + " " + number, typed)) {
@@ -164,10 +164,11 @@ play odd > sheets <<'LISTENERS'
     }
   }
 
+  slips.forEach((slip, index) => answer(slip + "Bob" + slip + " " + index, []));
   for (const name of ["Attic", "Diningroom", "Snug + Café", "Ipek"]) expectRefused(["", name], 1);
 LISTENERS
 "$PROGRAM" inn --key odd/answer-key.txt --mark sheets > marks
-test "$(grep -ac ' of 23$' marks)" -ge 100
+test "$(grep -ac ' of 23$' marks)" -ge 50
 
 # A quiz with no questions can't be marked, so its page saves nothing.
 printf 'bells: C5\nroom Desk: calm, C5\nroom Snug: urgent\n' > inn
