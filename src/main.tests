@@ -956,3 +956,185 @@ test "closing every room is refused" with scenarios {
     expect read_file("set/plan.txt") is none
   })
 }
+
+test "a plan from Windows is read, and its warnings are timed at its own step" with scenarios {
+  text = """
+    Step: 120 ms
+    bells: C5
+    minimum difference: 2
+    room Kitchen: urgent, C5 E5 G#5 B5
+    room Attic: calm, E5 - B5 - - - F4
+    room Snug: normal, C5 - G#5 - - - - A4 - -
+      Room Bar : URGENT, D5 D5 A5 A5
+    room Spa: pool: calm, D5 - A5 - - - F#6 - - F#6
+
+    """
+  stdout = """
+    Room       Urgency  Status  Chime                      Most like  Difference
+    Kitchen    urgent   kept    C5 E5 Ab5 B5               Bar        3 (rhythm 0, shape 3)
+    Attic      calm     kept    E5 - B5 - - - F4           Snug       0 (rhythm 0, shape 0)
+    Snug       normal   kept    C5 - Ab5 - - - - A4        Attic      0 (rhythm 0, shape 0)
+    Bar        urgent   kept    D5 D5 A5 A5                Kitchen    3 (rhythm 0, shape 3)
+    Spa: pool  calm     kept    D5 - A5 - - - F#6 - - F#6  Attic      3 (rhythm 1, shape 2)
+
+    These chimes in use were kept, but may be mistaken:
+      Kitchen can be imitated if Attic rings 120 ms after Snug.
+      Attic and Snug differ by only 0 (rhythm 0, shape 0).
+      Bar can be imitated if Spa: pool rings twice, 120 ms apart.
+
+    """
+  with_plan("\u{feff}" + text.replace("\n", "\r\n"), () => {
+    expect run_command("inn") == CommandResult { stdout }
+  })
+}
+
+test "a comment that would hide a room behind a lone CR is refused" with scenarios {
+  with_plan("bells: C5\n\n# Downstairs\rroom Door: normal, E5 - C5\nroom Snug: calm\n", () => {
+    stderr = "chimes: inn:3: a line has to end with LF or CR LF\n"
+    expect run_command("inn") == CommandResult { exit_code: 2, stderr }
+  })
+}
+
+test "the most urgent of the rooms that are left out are listed first" with scenarios {
+  text = """
+    bells: C5
+    minimum difference: 7
+    room Library: calm
+    room Snug: normal
+    room Front door: normal, E5 - - G5 - - A5
+    room Desk: urgent, C5 C5 C5 C5
+    room Kitchen: urgent
+    room Attic: calm
+    retired: C5 - - C5
+    """
+  stdout = """
+    Room        Urgency  Status  Chime             Most like   Difference
+    Front door  normal   kept    E5 - - G5 - - A5  Desk        6 (rhythm 3, shape 3)
+    Desk        urgent   kept    C5 C5 C5 C5       Front door  6 (rhythm 3, shape 3)
+
+    These chimes in use were kept, but may be mistaken:
+      Front door and Desk differ by only 6 (rhythm 3, shape 3).
+
+    Left without a chime:
+      Kitchen (urgent)
+        Tried all 25 tunes at that pace: 18 too like another chime, 0 unsafe in an overlap, 7 sharing a beginning.
+      Snug (normal)
+        Tried all 245 tunes at that pace: 167 too like another chime, 5 unsafe in an overlap, 73 sharing a beginning.
+      Library (calm)
+      Attic (calm)
+        Tried all 97 tunes at that pace: 62 too like another chime, 0 unsafe in an overlap, 35 sharing a beginning.
+    More bells, a lower minimum difference or another --seed may help.
+
+    """
+  with_plan(text, () => {
+    expect run_command("inn") == CommandResult { exit_code: 1, stdout }
+  })
+}
+
+test "if every bell is a whole chime in use, the tally counts the tunes on all" with scenarios {
+  text = """
+    bells: C5 E5
+    minimum difference: 4
+    room Desk: normal, C5
+    room Bar: calm, E5
+    room Kitchen: urgent
+    """
+  stdout = """
+    Room  Urgency  Status  Chime  Most like  Difference
+    Desk  normal   kept    C5     Bar        0 (rhythm 0, shape 0)
+    Bar   calm     kept    E5     Desk       0 (rhythm 0, shape 0)
+
+    These chimes in use were kept, but may be mistaken:
+      Desk and Bar differ by only 0 (rhythm 0, shape 0).
+
+    Left without a chime:
+      Kitchen (urgent)
+        Tried all 1,248 tunes at that pace: 0 too like another chime, 0 unsafe in an overlap, 1,248 sharing a beginning.
+    More bells, a lower minimum difference or another --seed may help.
+
+    """
+  with_plan(text, () => {
+    expect run_command("inn") == CommandResult { exit_code: 1, stdout }
+  })
+}
+
+const quoted_inn = """
+  bells: C5
+  minimum difference: 4
+  room Snug: calm
+  room "Loft": calm
+  room Attic: calm
+  room Bar + Grill: calm
+  """
+
+test "a key and sheets that were typed by hand are marked" with scenarios {
+  key = [
+    "\u{feff}# Typed from the printout",
+    `12. Attic + """Loft"""`,
+    "QUIZ : 7f3a21c9",
+    `3. "Bar + Grill"`,
+    "07. snug\r\n",
+  ].join("\r\n")
+  sheets = [
+    "\u{feff}quiz: 7F3A21C9",
+    "Listener : Dr. Zoe: cook",
+    "3. attic",
+    `12. """loft""" + Snug`,
+    "7. Snug",
+    "",
+    "listener: Bob",
+    "quiz: 7F3A21C9",
+    "3. Snug",
+    `7. """Loft"""`,
+    `12. """Loft"""`,
+  ].join("\n")
+  stdout = """
+    Dr. Zoe: cook: 2 of 4
+    Bob: 1 of 4
+
+    Missed:
+      Attic: 2 of 2, taken for Snug (1)
+      Bar + Grill: 2 of 2, taken for Snug (1), Attic (1)
+      Snug: 1 of 2, taken for "Loft" (1)
+
+    """
+  with_plan(quoted_inn, () => {
+    scenarios.write_file("key", key)
+    scenarios.write_file("sheets", sheets)
+    expect run_command("inn --key key --mark sheets") == CommandResult { stdout }
+  })
+}
+
+test "a sheet's code is checked before the answers above it" with scenarios {
+  stderr = "chimes: sheets:4: this sheet is for quiz 40B7E2D5, but the key doesn't name its quiz\n"
+  with_plan(quoted_inn, () => {
+    scenarios.write_file("key", "1. Snug\n")
+    scenarios.write_file("sheets", "listener: Ann\n1. Cellar\n\nquiz: 40b7e2d5\n")
+    expect run_command("inn --key key --mark sheets") == CommandResult { exit_code: 2, stderr }
+  })
+}
+
+const two_room_inn = """
+  bells: C5 D5 E5
+  minimum difference: 4
+  room Rose room: normal, E5 - - C5
+  room Snug: calm, G5 - - A5 - - D5
+  """
+
+test "closing every room is refused, however their names are typed" with scenarios {
+  stderr = "chimes: every room would be closed: leave at least one open\n"
+  with_plan(two_room_inn, () => {
+    expect run_command("inn --closed SNUG --closed 'rose  room'")
+      == CommandResult { exit_code: 2, stderr }
+  })
+}
+
+test "the rooms to replace are checked before those to close" with scenarios {
+  with_plan(two_room_inn, () => {
+    expect run_command("inn --closed {each("Snug", "Cellar")} --replace 'Rose room' --replace Sung")
+      == CommandResult {
+        exit_code: 2,
+        stderr: "chimes: there's no room named \"Sung\" to replace\n",
+      }
+  })
+}
