@@ -1,8 +1,9 @@
 // Reads a saved answer key, and the listeners' sheets that are marked against it. README.md
 // describes the files.
 import unicode
-import ./plan { Mistake, Room, name_key }
+import ./plan { Room, name_key }
 import ./quiz
+import ./text_file { BadLine, Mistake }
 
 // The rooms that are given for each question's number. A room is its index in the plan.
 pub type Answers = Map<Int, Set<Int>>
@@ -16,13 +17,11 @@ pub data Sheet { listener: Text, named: Answers }
 // The sheets that have been read so far, from any number of files.
 pub type Pile { pub readonly sheets: List<Sheet> = [], name_keys: Set<Text> = Set() }
 
-type BadLine { message: Text }
-
 pub fn read_key(file: [u8], rooms: [Room]) -> Key {
   var indexes = Map<Text, Int>(), rang = Map<Int, Set<Int>>()
   var code: Text? = none
   for index, room in rooms { indexes[name_key(room.name)] = index }
-  for_each_line(file, line => {
+  text_file.from_bytes(file).for_each_statement(line => {
     if line == quiz.key_heading.trim() { return }
     if code_in(line) is some(given) {
       if code is not none { fail BadLine { message: `"quiz" is given twice` } }
@@ -62,10 +61,12 @@ pub fn Pile.add_file(edit self, file: [u8], key: Key) {
     every line in file.utf8_lossy().lines() { code_in(line) is none or code_in(line) == key.code }
   }
 
+  typed = text_file.from_bytes(file)
+
   // This comes first, or a sheet for another quiz could be blamed for answers that don't fit.
-  key.check_codes(file.utf8_lossy().lines())
+  key.check_codes(typed.lines())
   earlier = @sheets.size
-  for_each_line(file, line => {
+  typed.for_each_statement(line => {
     if code_in(line) is not none { return }
     if labeled(line, "listener") is some(name) {
       @add_listener(name)
@@ -131,20 +132,6 @@ fn Sheet.add_answer(edit self, number: Int, named: Set<Int>, key: Key) {
 }
 
 fn given_twice(number: Int) -> BadLine { BadLine { message: "question {number} is given twice" } }
-
-// Passes on each line that isn't blank or a comment, and says which one a failure came from.
-fn for_each_line(file: [u8], read_line: fn(Str) fails BadLine) {
-  for index, bytes in file.split('\n').list() {
-    text = bytes.utf8() else fail Mistake { line: index + 1, message: "the line isn't UTF-8" }
-    line = unicode.trim(if index == 0 { text.trim_prefix("\u{feff}") } else { text })
-    if line.chars.any(plan.is_line_break) {
-      fail Mistake { line: index + 1, message: "a line has to end with LF or CR LF" }
-    }
-
-    if line.is_empty() or line.starts_with("#") { continue }
-    read_line(line) catch e { fail Mistake { line: index + 1, message: e.message } }
-  }
-}
 
 // Returns the question's number and its rooms, or none if the line doesn't begin as an answer does.
 fn read_answer(line: Str, indexes: Map<Text, Int>) -> (Int, Set<Int>)? {

@@ -11,6 +11,7 @@ import ./outputs
 import ./plan
 import ./report
 import ./sound
+import ./text_file { Mistake }
 
 // Composes a call chime for every room, so that staff can tell by ear who is calling.
 data Options {
@@ -52,7 +53,7 @@ fn read_plan(file: cli.File) -> plan.Plan {
   plan.parse(text) catch e { fail mistake_in(file, e) }
 }
 
-fn mistake_in(file: cli.File, mistake: plan.Mistake) -> Failure {
+fn mistake_in(file: cli.File, mistake: Mistake) -> Failure {
   place = if mistake.line is some(line) { "{file.text()}:{line}" } else { "{file.text()}" }
   :bad_input("{place}: {mistake.message}")
 }
@@ -182,15 +183,13 @@ fn mark_quiz(plan_file: cli.File, key_file: cli.File, sheet_files: [cli.File]) {
   }
 
   rooms = read_plan(plan_file).rooms
-  key = answers.read_key(read_bytes(key_file), rooms) catch plan.Mistake(mistake) {
+  key = answers.read_key(read_bytes(key_file), rooms) catch Mistake(mistake) {
     fail mistake_in(key_file, mistake)
   }
 
   var pile = answers.Pile()
   for file in sheet_files {
-    pile.add_file(read_bytes(file), key) catch plan.Mistake(mistake) {
-      fail mistake_in(file, mistake)
-    }
+    pile.add_file(read_bytes(file), key) catch Mistake(mistake) { fail mistake_in(file, mistake) }
   }
 
   text = marks.mark(key.rang, pile.sheets, rooms.size).text(rooms)

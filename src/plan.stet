@@ -5,6 +5,7 @@ part plan_meaning
 import unicode
 import ./chime { Chime }
 import ./pitch { Pitch }
+import ./text_file { BadLine, Mistake }
 
 // The most urgent comes first.
 pub type Urgency = urgent | normal | calm
@@ -81,11 +82,6 @@ fn is_invisible(c: Char) -> Bool {
   c is '\u{ad}' | '\u{200b}' | '\u{200c}' | '\u{200d}' | '\u{2060}' | '\u{feff}'
 }
 
-// `line` is none if the mistake is something that the whole plan lacks.
-pub data Mistake { line: Int?, message: Text }
-
-type BadLine { message: Text }
-
 // What has been read so far.
 type Draft {
   bells: List<Pitch>? = none,
@@ -111,41 +107,39 @@ pub fn parse(text: Str) -> Plan {
   }
 
   var draft = Draft {}, comments = List<Comment>(), waiting = List<Text>()
-  lines = text.trim_prefix("\u{feff}").lines()
-  for index, padded in lines {
-    invariant has_rooms(lines[..index], draft.rooms)
-    invariant has_retired(lines[..index], draft.retired)
+  spec var done = 0
+  text_file.from_text(text).for_each_line(line => {
+    invariant has_rooms(written[..done], draft.rooms)
+    invariant has_retired(written[..done], draft.retired)
     invariant if draft.bells is some(bells) {
-      has_bells(lines[..index], bells)
+      has_bells(written[..done], bells)
     } else {
-      lacks(lines[..index], "bells")
+      lacks(written[..done], "bells")
     }
 
     invariant if draft.minimum is some(minimum) {
-      has_minimum(lines[..index], minimum) and not lacks(lines[..index], "minimum difference")
+      has_minimum(written[..done], minimum) and not lacks(written[..done], "minimum difference")
     } else {
-      lacks(lines[..index], "minimum difference")
+      lacks(written[..done], "minimum difference")
     }
 
-    invariant comments.map(comment => comment.text) + waiting == comments_in(lines[..index])
+    invariant comments.map(comment => comment.text) + waiting == comments_in(written[..done])
     invariant every comment in comments { has_line_for(comment.above, draft.rooms, draft.retired) }
 
-    line = unicode.trim(padded)
-    prove lines[..index + 1] == lines[..index] + [padded]
-    if line.chars.any(is_line_break) {
-      fail Mistake { line: index + 1, message: "a line has to end with LF or CR LF" }
+    prove done < written.size
+    prove line.is_read_from(written[done])
+    prove written[..done + 1] == written[..done] + [written[done]]
+    spec done += 1
+    match line {
+      :blank => {}
+      :comment(remark) => waiting.push(remark)
+      :statement(statement) => {
+        above = draft.read_line(statement)
+        comments.append(waiting.map(remark => Comment { text: remark, above }))
+        waiting.clear()
+      }
     }
-
-    if line.is_empty() { continue }
-    if line.starts_with("#") {
-      waiting.push(line)
-      continue
-    }
-
-    above = draft.read_line(line) catch e { fail Mistake { line: index + 1, message: e.message } }
-    comments.append(waiting.map(remark => Comment { text: remark, above }))
-    waiting.clear()
-  }
+  })
 
   bells = draft.bells else fail Mistake { line: none, message: "there's no \"bells:\" line" }
   if draft.rooms.is_empty() { fail Mistake { line: none, message: "there are no rooms" } }
@@ -157,11 +151,6 @@ pub fn parse(text: Str) -> Plan {
     retired: draft.retired,
     comments: comments + waiting.map(remark => Comment { text: remark, above: :end }),
   }
-}
-
-// An editor may start a new line at any of these, though `lines` doesn't.
-pub fn is_line_break(c: Char) -> Bool {
-  c is '\r' | '\u{b}' | '\u{c}' | '\u{85}' | '\u{2028}' | '\u{2029}'
 }
 
 fn Draft.read_line(edit self, line: Str) -> Subject {

@@ -1,6 +1,6 @@
 // Plans, keys and sheets are read alike, apart from the differences that are tested here.
 import ./answers
-import ./plan { Mistake }
+import ./plan
 
 const mark = "\u{feff}"
 const not_utf8: List<u8> = [0xe2, 0x82]
