@@ -1,7 +1,8 @@
 // Reads a saved answer key, and the listeners' sheets that are marked against it. README.md
 // describes the files.
 import unicode
-import ./plan { Room, name_key }
+import ./naming { name_key, split_names }
+import ./plan { Room }
 import ./quiz
 import ./text_file { BadLine, Mistake }
 
@@ -145,36 +146,4 @@ fn read_answer(line: Str, indexes: Map<Text, Int>) -> (Int, Set<Int>)? {
   }
 
   (number, named)
-}
-
-// This undoes the way that quiz.answer_key joins and quotes names.
-fn split_names(written: Str) -> List<Text> {
-  var names = List<Text>(), rest = unicode.trim(written)
-  if rest.is_empty() { return names }
-  loop {
-    (name, after) = if rest.strip_prefix(`"`) is some(quoted) {
-      cut_at_closing_quote(quoted)
-    } else {
-      end = rest.find_or_end('+')
-      (copy unicode.trim(rest[..end]), rest[end..])
-    }
-
-    if name.is_empty() { fail BadLine { message: "a room's name is missing" } }
-    names.push(name)
-    if unicode.trim(after).is_empty() { return names }
-    next = unicode.trim(after).strip_prefix("+")
-      else fail BadLine { message: "expected a + after the closing quote" }
-    rest = unicode.trim(next)
-  }
-}
-
-// Returns the name, whose own quotes were doubled, and what follows it.
-fn cut_at_closing_quote(quoted: Str) -> (Text, Str) {
-  var name = "", rest = quoted
-  loop {
-    (part, some(after)) = rest.cut('"') else fail BadLine { message: "a quote isn't closed" }
-    name += part
-    rest = after.strip_prefix(`"`) else return (name, after)
-    name += `"`
-  }
 }

@@ -4,6 +4,7 @@ part plan_meaning
 
 import unicode
 import ./chime { Chime }
+import ./naming { name_key }
 import ./pitch { Pitch }
 import ./text_file { BadLine, Mistake }
 
@@ -65,21 +66,6 @@ spec fn have_own_names(rooms: [Room]) -> Bool {
     not name_key(room.name).is_empty()
       and every i in 0..j { name_key(rooms[i].name) != name_key(room.name) }
   }
-}
-
-// Two names are the same if their keys are. Invisible characters go first, since one could split a
-// run of spaces, or a letter from its accent.
-pub fn name_key(name: Str) -> Text {
-  var visible = ""
-  for c in name.chars {
-    if not is_invisible(c) { visible.push_char(c) }
-  }
-
-  unicode.name_key(unicode.words(visible).join(" "))
-}
-
-fn is_invisible(c: Char) -> Bool {
-  c is '\u{ad}' | '\u{200b}' | '\u{200c}' | '\u{200d}' | '\u{2060}' | '\u{feff}'
 }
 
 // What has been read so far.

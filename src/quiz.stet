@@ -5,6 +5,7 @@ import markup
 import random
 import sha256
 import ./board { Board, Entry }
+import ./naming { set_apart }
 import ./overlap
 import ./plan { Room }
 import ./sound { Call }
@@ -95,15 +96,6 @@ fn together(number: Int, first: Entry, second: Entry, edit rng: random.Rng) -> Q
   start = starts[rng.below(starts.size)]
   calls: List<Call> = [Call { chime: first.chime, start: 0 }, Call { chime: second.chime, start }]
   Question { number, rooms: [first.room, second.room], calls }
-}
-
-// A name as it's written in a list that has `mark` between its names. One that could be misread
-// there goes in quotes, and any quotes of its own are doubled.
-fn set_apart(name: Str, mark: Str) -> Text {
-  claim result == name or result == `"` + name.replace(`"`, `""`) + `"`
-
-  if not name.contains(mark) and not name.starts_with(`"`) { return name }
-  `"` + name.replace(`"`, `""`) + `"`
 }
 
 // A short name for a quiz, such as 7F3A21C9. It's made from the answers and from what's heard, and

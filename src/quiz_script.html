@@ -9,8 +9,8 @@
     return spaced.replace(/[\p{Cc}\p{Bidi_Control}\u{10fe80}-\u{10feff}]/gu, "").trim();
   }
 
-  // Names are compared as in a plan. Going by way of capitals makes ß into ss, and ς into σ. It
-  // would also make the dotless ı into i, but those are different letters.
+  // This repeats name_key in naming.stet. Going by way of capitals makes ß into ss, and ς into σ.
+  // It would also make the dotless ı into i, but those are different letters.
   function nameKey(name) {
     const visible = name.replace(/[\u00ad\u200b-\u200d\u2060\ufeff]/g, "");
     const spaced = visible.replace(/\s+/g, " ").trim().normalize("NFD");
@@ -21,7 +21,8 @@
   const rooms = new Map(Array.from(options, option => [nameKey(option.value), option.value]));
 
   // The box's room as the list spells it, "" if it's empty, or undefined if it holds anything else.
-  // The listener may have put the name in quotes, as the list of rooms may.
+  // The listener may have put the name in quotes, as the list of rooms may. They're taken off as
+  // split_names in naming.stet does.
   function roomIn(box) {
     const key = nameKey(typedIn(box));
     if (key === "") return "";
@@ -29,7 +30,7 @@
     return rooms.get(nameKey(key.slice(1, -1).replace(/""/g, '"')));
   }
 
-  // A name is quoted as in the key.
+  // This repeats set_apart in naming.stet, for a list that has + between its names.
   function written(name) {
     return /^"|\+/.test(name) ? '"' + name.replace(/"/g, '""') + '"' : name;
   }
