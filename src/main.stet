@@ -139,12 +139,9 @@ fn run(options: Options) -> Bool {
     last compose.compose returned composed and result == composed.left_out.is_empty()
   }
 
-  replaced = read_plan(options.plan).replacing(options.replace) catch plan.CantReplace(reason) {
-    fail Failure.bad_input(cant_replace_text(reason))
-  }
-
-  inn = replaced.closing(options.closed) catch reason {
-    fail Failure.bad_input(cant_close_text(reason))
+  as_written = read_plan(options.plan)
+  inn = as_written.replacing(options.replace).closing(options.closed) catch refusal {
+    fail Failure.bad_input(refusal_text(refusal))
   }
 
   composition = compose.compose(inn, options.seed, melodies_per_rhythm) catch clash {
@@ -202,20 +199,12 @@ fn read_bytes(file: cli.File) -> List<u8> {
   io.read(file.path()) catch e { fail Failure.bad_input("{e}") }
 }
 
-fn cant_replace_text(reason: plan.CantReplace) -> Text {
-  match reason {
-    :unknown_room(name) => "there's no room named \"{name}\" to replace"
-    :no_chime(name) => "\"{name}\" has no chime in use to replace"
-  }
-}
-
-fn cant_close_text(reason: plan.CantClose) -> Text {
-  match reason {
-    :unknown_room(name) => "there's no room named \"{name}\" to close"
-    :no_chime(name) => "\"{name}\" has no chime in use, so it can't be closed"
-    :replaced(name) => "\"{name}\" can't be given to both --closed and --replace"
-    :every_room => "every room would be closed: leave at least one open"
-  }
+table refusal_text(refusal: plan.Refusal) -> Text {
+  :unknown_room(change, name) => "there's no room named \"{name}\" to {change.name}"
+  :no_chime(:replace, name)   => "\"{name}\" has no chime in use to replace"
+  :no_chime(:close, name)     => "\"{name}\" has no chime in use, so it can't be closed"
+  :closed_and_replaced(name)  => "\"{name}\" can't be given to both --closed and --replace"
+  :every_room_closed          => "every room would be closed: leave at least one open"
 }
 
 fn clash_text(clash: board.Clash) -> Text {

@@ -289,15 +289,15 @@ test "only the named rooms are closed, and that isn't written" {
 
 test "only a room that has a chime in use can be closed" {
   plan = parse(three_rooms).replacing(["Snug"])
-  expect plan.closing(["Rose room", "Sung"]) fails CantClose.unknown_room("Sung")
-  expect plan.closing([""]) fails CantClose.unknown_room("")
-  expect plan.closing(["attic"]) fails CantClose.no_chime("attic")
-  expect plan.closing(["SNUG"]) fails CantClose.replaced("SNUG")
+  expect plan.closing(["Rose room", "Sung"]) fails Refusal.unknown_room(:close, "Sung")
+  expect plan.closing([""]) fails Refusal.unknown_room(:close, "")
+  expect plan.closing(["attic"]) fails Refusal.no_chime(:close, "attic")
+  expect plan.closing(["SNUG"]) fails Refusal.closed_and_replaced("SNUG")
 }
 
 test "some room has to stay open, though it needn't have a chime" {
   plan = parse("bells: C5\nroom A: calm, A5\nroom B: calm, B5")
-  expect plan.closing(["b", "a"]) fails CantClose.every_room
+  expect plan.closing(["b", "a"]) fails Refusal.every_room_closed
   expect not plan.closing(["a", "A"]).rooms[1].is_closed
   expect not parse(three_rooms).closing(["Snug", "Rose room"]).rooms[2].is_closed
 }
