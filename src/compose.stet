@@ -1,5 +1,9 @@
-// Chooses a chime for each room that needs one. The rooms choose in turn, and each takes the best
-// candidate that the board accepts.
+// Chooses a chime for each room that needs one.
+//
+// In an attempt, the rooms choose in turn. Each takes the best candidate that the board accepts,
+// and a choice is never taken back, so an early one can crowd a later room out. While rooms are
+// left out, `compose` goes on to the next of the four attempts in `Attempt`. It keeps the set that
+// leaves fewest out, counting the most urgent rooms first, and a tie goes to the earliest.
 part proofs/compose
 
 import ./board { Board, Entry, Objection, is_acceptable, is_real_clash, refusals_stand }
@@ -28,6 +32,13 @@ type Aim = pleasant | roomy
 
 // Which rooms choose first. Calm rooms that choose last may be crowded out by the others.
 type Order = urgent_first | calm_first
+
+table Attempt | order: Order  | aim: Aim {
+  first       | :urgent_first | :pleasant
+  second      | :urgent_first | :roomy
+  third       | :calm_first   | :pleasant
+  fourth      | :calm_first   | :roomy
+}
 
 table turns_in(order: Order) -> [Urgency; 3] {
   :urgent_first => [:urgent, :normal, :calm]
@@ -88,6 +99,9 @@ spec fn has_tried_all(
   per_rhythm: Size,
 ) -> Bool {
   (urgency, bells) = (left.room.urgency, bells_to_try(plan))
+
+  // A spec function can only use ordinary code's result once it knows that the call returns. So the
+  // first call says that it does, and the second names the result. Neither is ever run.
   if not (candidates.generate(urgency, bells, per_rhythm, seed) returns _) { return false }
   tried = candidates.generate(urgency, bells, per_rhythm, seed)
   left.tally.tried == tried.tunes.size
@@ -97,26 +111,23 @@ spec fn has_tried_all(
     }
 }
 
+// What's true of every attempt's set, and so of whichever is kept.
+spec fn Composition.is_sound(self, plan: Plan, seed: Int, per_rhythm: Size) -> Bool {
+  @board.minimum == plan.minimum
+    and @board.retired == plan.retired
+    and accounts_for(self, plan.rooms)
+    and new_chimes_fit(@board.entries, plan.bells)
+    // A room is left out only if it has no chime, and each of its candidates would break a rule.
+    and every left in @left_out {
+      left.room.in_use is none and has_tried_all(left, @board, plan, seed, per_rhythm)
+    }
+}
+
 // `per_rhythm` limits the search. It's how many melodies to try in each rhythm.
 pub fn compose(plan: Plan, seed: Int, per_rhythm: Size) -> Composition {
   claim if fails clash { is_real_clash(plan.rooms, clash) }
-  claim if succeeds {
-    result.board.minimum == plan.minimum and result.board.retired == plan.retired
-  }
-
-  claim if succeeds { accounts_for(result, plan.rooms) }
-  claim if succeeds { new_chimes_fit(result.board.entries, plan.bells) }
-
-  claim if succeeds {
-    every left in result.left_out { left.room.in_use is none }
-  }
-
+  claim if succeeds { result.is_sound(plan, seed, per_rhythm) }
   claim if succeeds { result.is_for(plan) } by { rooms_are_listed_once(result, plan) }
-
-  // A room is left out only if each of its candidates would break a rule.
-  claim if succeeds {
-    every left in result.left_out { has_tried_all(left, result.board, plan, seed, per_rhythm) }
-  }
 
   // If the report says that all the tunes were tried, then no other would have done.
   claim if succeeds {
@@ -133,23 +144,23 @@ pub fn compose(plan: Plan, seed: Int, per_rhythm: Size) -> Composition {
     complete_searches_miss_nothing(result, plan, seed, per_rhythm)
   }
 
-  usual = best_in_order(plan, :urgent_first, seed, per_rhythm)
-  if usual.left_out.is_empty() or not does_order_matter(plan.rooms) { return usual }
-  calm_first = best_in_order(plan, :calm_first, seed, per_rhythm)
-  if calm_first.shortfall() < usual.shortfall() { calm_first } else { usual }
+  var best = make_attempt(plan, :first, seed, per_rhythm)
+  for attempt in Attempt.all[1..] {
+    invariant best.is_sound(plan, seed, per_rhythm)
+
+    if best.left_out.is_empty() { break }
+    if attempt.order is :calm_first and not does_order_matter(plan.rooms) { continue }
+    next = make_attempt(plan, attempt, seed, per_rhythm)
+    if next.shortfall() < best.shortfall() { best = next }
+  }
+
+  best
 }
 
 // The two orders give the same set, unless both a calm room and another kind need a chime.
 fn does_order_matter(rooms: [Room]) -> Bool {
   rooms.any(room => room.in_use is none and room.urgency is :calm)
     and rooms.any(room => room.in_use is none and room.urgency is not :calm)
-}
-
-fn best_in_order(plan: Plan, order: Order, seed: Int, per_rhythm: Size) -> Composition {
-  pleasant = attempt(plan, order, :pleasant, seed, per_rhythm)
-  if pleasant.left_out.is_empty() { return pleasant }
-  roomy = attempt(plan, order, :roomy, seed, per_rhythm)
-  if roomy.shortfall() < pleasant.shortfall() { roomy } else { pleasant }
 }
 
 // How many rooms of each urgency are left out. In a comparison, the most urgent decide.
@@ -174,26 +185,17 @@ fn rings_only(room: Room, bell: Pitch) -> Bool {
   room.in_use is some(in_use) and in_use.steps.size == 1 and in_use.steps[0] == bell
 }
 
-// Within an attempt, a choice is never taken back.
-fn attempt(plan: Plan, order: Order, aim: Aim, seed: Int, per_rhythm: Size) -> Composition {
+fn make_attempt(plan: Plan, attempt: Attempt, seed: Int, per_rhythm: Size) -> Composition {
   claim if fails clash { is_real_clash(plan.rooms, clash) }
-  claim if succeeds {
-    result.board.minimum == plan.minimum and result.board.retired == plan.retired
-  }
-
-  claim if succeeds { accounts_for(result, plan.rooms) }
-  claim if succeeds { new_chimes_fit(result.board.entries, plan.bells) }
-
-  claim if succeeds {
-    every left in result.left_out { left.room.in_use is none }
-  }
-
-  claim if succeeds {
-    every left in result.left_out { has_tried_all(left, result.board, plan, seed, per_rhythm) }
-  }
+  claim if succeeds { result.is_sound(plan, seed, per_rhythm) }
 
   var board = Board(plan.rooms, plan.minimum, plan.retired), left_out = List<LeftOut>()
-  turns = turns_in(order)
+  prove every any_room: Room {
+    board.entries.count(entry => entry.room == any_room)
+      == board.entries.map(entry => entry.room).count_of(any_room)
+  }
+
+  turns = turns_in(attempt.order)
   bells = bells_to_try(plan)
   for done, urgency in turns {
     invariant board.minimum == plan.minimum and board.retired == plan.retired
@@ -231,7 +233,7 @@ fn attempt(plan: Plan, order: Order, aim: Aim, seed: Int, per_rhythm: Size) -> C
       }
 
       spec earlier = board.entries
-      is_placed = pool.place(room, aim, edit board)
+      is_placed = pool.place(room, attempt.aim, edit board)
 
       // A new chime can't make room for one that was left out earlier.
       proof refusals_stand(earlier, board.entries, plan.retired, plan.minimum)
@@ -316,10 +318,23 @@ fn Pool.rank(edit self, aim: Aim, board: Board) {
   @waiting.sort_by(candidate => candidate.merit(aim, board.minimum))
 }
 
-fn Candidate.merit(self, aim: Aim, minimum: Int) -> (Int, Int, Int) {
+// Higher is better, and each field only breaks a tie in those before it.
+data Merit {
+  distance: Int,  // from the closest chime on the board
+  length: Int,    // a tune with more moves is harder to imitate
+  ease: Int,      // of learning the tune
+}
+
+Merit is Ordered
+
+fn Candidate.merit(self, aim: Aim, minimum: Int) -> Merit {
   match aim {
-    :pleasant => (min(@nearest - minimum, ample_margin), -@awkwardness - @same_opening, 0)
-    :roomy => (@nearest, @moves.size, -@awkwardness)
+    :pleasant => Merit {
+      distance: min(@nearest - minimum, ample_margin),
+      length: 0,  // It earns nothing here, and each move adds to the awkwardness.
+      ease: -@awkwardness - @same_opening,
+    }
+    :roomy => Merit { distance: @nearest, length: @moves.size, ease: -@awkwardness }
   }
 }
 

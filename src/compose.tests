@@ -89,7 +89,7 @@ test "longer tunes are used if that leaves fewer rooms out" {
   var text = "bells: C5 E5 G5\nminimum difference: 8\n"
   for number in 0..3 { text += "room {number}: urgent\n" }
   inn = plan.parse(text)
-  expect attempt(inn, :urgent_first, :pleasant, 1, 100).left_out.size == 1
+  expect make_attempt(inn, :first, 1, 100).left_out.size == 1
   expect compose(inn, 1, 100).left_out.is_empty()
 }
 
@@ -108,13 +108,13 @@ test "one room that's left out counts for more than any that are less urgent" {
 }
 
 // What the innkeeper gets by composing the calm rooms alone, and adding the rest to the saved plan.
-fn in_two_runs(calm_only: Plan, whole: Plan, aim: Aim, seed: Int) -> Composition {
+fn in_two_runs(calm_only: Plan, whole: Plan, attempt: Attempt, seed: Int) -> Composition {
   var saved = whole
-  for entry in attempt(calm_only, :urgent_first, aim, seed, 2).board.entries {
+  for entry in make_attempt(calm_only, attempt, seed, 2).board.entries {
     saved.put_in_use(entry.room.number, entry.chime)
   }
 
-  attempt(saved, :urgent_first, aim, seed, 2)
+  make_attempt(saved, attempt, seed, 2)
 }
 
 type FewRooms = Int where 0 <= it <= 4
@@ -132,8 +132,9 @@ test "the set is the usual one, unless fewer are left out when the calm rooms go
   for number in 0..counts[2] { text += "room Urgent {number}: urgent\n" }
   inn = plan.parse(text)
 
-  usual = Aim.all.map(aim => attempt(inn, :urgent_first, aim, seed, 2))
-  by_hand = Aim.all.map(aim => in_two_runs(calm_only, inn, aim, seed))
+  urgent_first = [Attempt.first, :second]
+  usual = urgent_first.map(attempt => make_attempt(inn, attempt, seed, 2))
+  by_hand = urgent_first.map(attempt => in_two_runs(calm_only, inn, attempt, seed))
   best = (usual + by_hand).min_by(set => set.shortfall()) else panic("there are four sets")
   result = compose(inn, seed, 2)
   expect result.left_out.map(left => left.room) == best.left_out.map(left => left.room)
