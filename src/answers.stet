@@ -2,16 +2,15 @@
 // describes the files.
 import unicode
 import ./naming { name_key, split_names }
-import ./plan { Room }
+import ./plan { Room, RoomNumber }
 import ./quiz
 import ./text_file { BadLine, Mistake }
 
-// The rooms that are given for each question's number. A room is its index in the plan.
-pub type Answers = Map<Int, Set<Int>>
+// The rooms that are given for each question's number.
+pub type Answers = Map<Int, Set<RoomNumber>>
 
-// `code` is none if the key doesn't name its quiz. `indexes` has each room's index in the plan,
-// under its name's key.
-pub type Key { pub readonly rang: Answers, code: Text?, indexes: Map<Text, Int> }
+// `code` is none if the key doesn't name its quiz. `rooms` is looked up by a name's key.
+pub type Key { pub readonly rang: Answers, code: Text?, rooms: Map<Text, RoomNumber> }
 
 pub data Sheet { listener: Text, named: Answers }
 
@@ -19,9 +18,8 @@ pub data Sheet { listener: Text, named: Answers }
 pub type Pile { pub readonly sheets: List<Sheet> = [], name_keys: Set<Text> = Set() }
 
 pub fn read_key(file: [u8], rooms: [Room]) -> Key {
-  var indexes = Map<Text, Int>(), rang = Map<Int, Set<Int>>()
-  var code: Text? = none
-  for index, room in rooms { indexes[name_key(room.name)] = index }
+  by_name = Map.of(rooms, room => (name_key(room.name), room.number))
+  var rang: Answers = Map(), code: Text? = none
   text_file.from_bytes(file).for_each_statement(line => {
     if line == quiz.key_heading.trim() { return }
     if code_in(line) is some(given) {
@@ -31,7 +29,7 @@ pub fn read_key(file: [u8], rooms: [Room]) -> Key {
       return
     }
 
-    (number, named) = read_answer(line, indexes)
+    (number, named) = read_answer(line, by_name)
       else fail BadLine { message: `expected an answer, such as "1. Snug"` }
     if named.is_empty() { fail BadLine { message: "question {number} needs a room" } }
     if rang.has(number) { fail given_twice(number) }
@@ -42,13 +40,13 @@ pub fn read_key(file: [u8], rooms: [Room]) -> Key {
     fail Mistake { line: none, message: "there are no questions" }
   }
 
-  Key { rang, code, indexes }
+  Key { rang, code, rooms: by_name }
 }
 
 // What follows the colon, if the line has this label before it.
 fn labeled(line: Str, label: Str) -> Str? {
   (word, value) = line.cut(':')
-  if unicode.trim(word).lower_ascii() == label { unicode.trim(try value) } else { none }
+  if unicode.trim(word).equals_no_case_ascii(label) { unicode.trim(try value) } else { none }
 }
 
 // The code, in capitals, if the line names a quiz.
@@ -74,7 +72,7 @@ pub fn Pile.add_file(edit self, file: [u8], key: Key) {
       return
     }
 
-    (number, named) = read_answer(line, key.indexes)
+    (number, named) = read_answer(line, key.rooms)
       else fail BadLine { message: `expected "listener: NAME", or an answer such as "1. Snug"` }
 
     // A file never carries on with the last listener of the file before it.
@@ -120,7 +118,7 @@ fn Pile.add_listener(edit self, name: Str) {
   @sheets.push(Sheet { listener: name, named: Map() })
 }
 
-fn Sheet.add_answer(edit self, number: Int, named: Set<Int>, key: Key) {
+fn Sheet.add_answer(edit self, number: Int, named: Set<RoomNumber>, key: Key) {
   rang = key.rang.get(number) else fail BadLine { message: "question {number} isn't in the key" }
   if @named.has(number) { fail given_twice(number) }
   if named.size > rang.size {
@@ -135,14 +133,14 @@ fn Sheet.add_answer(edit self, number: Int, named: Set<Int>, key: Key) {
 fn given_twice(number: Int) -> BadLine { BadLine { message: "question {number} is given twice" } }
 
 // Returns the question's number and its rooms, or none if the line doesn't begin as an answer does.
-fn read_answer(line: Str, indexes: Map<Text, Int>) -> (Int, Set<Int>)? {
+fn read_answer(line: Str, rooms: Map<Text, RoomNumber>) -> (Int, Set<RoomNumber>)? {
   (digits, some(written)) = line.cut('.') else return none
   number = try Int.of(try digits.parse_digits(10))
-  var named = Set<Int>()
+  var named = Set<RoomNumber>()
   for name in split_names(written) {
-    index = indexes.get(name_key(name))
+    room = rooms.get(name_key(name))
       else fail BadLine { message: "there's no room named \"{name}\" in the plan" }
-    named.add(index)
+    named.add(room)
   }
 
   (number, named)

@@ -6,7 +6,7 @@ fn key_of(file: [u8]) -> Key {
   read_key(file, rooms_named(["Snug", "Blue room", "Bar + Grill"]))
 }
 
-fn answers_of(pairs: [(Int, List<Int>)]) -> Answers {
+fn answers_of(pairs: [(Int, List<RoomNumber>)]) -> Answers {
   Map.of(pairs, ((number, rooms)) => (number, Set.of(rooms)))
 }
 
@@ -20,7 +20,7 @@ test "a key is read however its lines end, and its names are spelled" {
     ` 02. "bar + grill"+"Snug" `,
   ]
   expect key_of(lines.join(each("\n", "\r\n"))).rang
-    == answers_of([(1, [0]), (2, [0, 2]), (7, [1])])
+    == answers_of([(1, [1]), (2, [1, 3]), (7, [2])])
 }
 
 table BadAnswer | line: Str               | says: Str {
@@ -78,7 +78,7 @@ test "a saved key reads back with any names" (first: List<Piece>, second: List<P
     quiz.Question { number: 2, rooms, calls: [] },
   ]
   key = read_key(quiz.answer_key(asked, "7F3A21C9"), rooms)
-  expect key.rang == answers_of([(1, [1]), (2, [0, 1])]) and key.code == "7F3A21C9"
+  expect key.rang == answers_of([(1, [2]), (2, [1, 2])]) and key.code == "7F3A21C9"
 }
 
 fn sheets_in(files: [Str]) -> List<Sheet> {
@@ -90,7 +90,7 @@ fn sheets_in(files: [Str]) -> List<Sheet> {
 test "answers may be in any order, empty or absent" {
   first = "# Monday\nListener : Dr. Zoe: cook\n2. \"bar + grill\"\n1. Snug + SNUG\n\nlistener: Bob"
   expect sheets_in([first, "\u{feff}listener:Ann\r\n2.\r\n"]) == [
-    Sheet { listener: "Dr. Zoe: cook", named: answers_of([(1, [0]), (2, [2])]) },
+    Sheet { listener: "Dr. Zoe: cook", named: answers_of([(1, [1]), (2, [3])]) },
     Sheet { listener: "Bob", named: answers_of([]) },
     Sheet { listener: "Ann", named: answers_of([(2, [])]) },
   ]
@@ -150,7 +150,7 @@ fn with_line(lines: [Str], index: Int, line: Str) -> Text {
 test "a key may name its quiz anywhere, in capitals or not" {
   line = each("quiz: 7F3A21C9", " QUIZ :7f3a21c9\u{a0}")
   key = key_of(with_line([quiz.key_heading.trim(), "1. Snug"], each(0..3), line))
-  expect key.code == "7F3A21C9" and key.rang == answers_of([(1, [0])])
+  expect key.code == "7F3A21C9" and key.rang == answers_of([(1, [1])])
 }
 
 test "a key names one quiz at most" {

@@ -1,28 +1,31 @@
 // Marks the listeners' sheets against the key, and says which rooms they missed.
 import ./answers { Answers, Sheet }
-import ./plan { Room }
+import ./plan { Room, RoomNumber }
 
-// A room that rang in a question. The room is its index in the plan.
-data Call { question: Int, room: Int }
+// A room that rang in a question. The marks count it as one call.
+data Asked { question: Int, room: RoomNumber }
 
 data Score { listener: Text, right: Int }
 
-// These count every listener's answers. `taken_for` has a count for each other room's index.
-data RoomMarks { calls: Int = 0, missed: Int = 0, taken_for: Map<Int, Int> = Map() }
+// These count every listener's answers.
+data RoomMarks { calls: Int = 0, missed: Int = 0, taken_for: Map<RoomNumber, Int> = Map() }
 
 // `calls` is how many each listener heard. `rooms` is in the plan's order.
 pub data Marks { calls: Int, scores: List<Score>, rooms: List<RoomMarks> }
 
-spec fn names(named: Answers, call: Call) -> Bool {
+// A Map would need no arithmetic, but it makes marking up to twice as slow.
+fn marks_of(rooms: [RoomMarks], room: RoomNumber) -> edit RoomMarks { rooms[room - 1] }
+
+spec fn names(named: Answers, call: Asked) -> Bool {
   named.get(call.question) is some(rooms) and rooms.has(call.room)
 }
 
-spec fn missed_in(calls: [Call], named: Answers, room: Int) -> Int {
+spec fn missed_in(calls: [Asked], named: Answers, room: Int) -> Int {
   calls.count(call => call.room == room and not names(named, call))
 }
 
 // A call is right if its room is named.
-spec fn are_scores(scores: [Score], calls: [Call], sheets: [Sheet]) -> Bool {
+spec fn are_scores(scores: [Score], calls: [Asked], sheets: [Sheet]) -> Bool {
   scores.size == sheets.size and every index, sheet in sheets {
     scores[index].listener == sheet.listener
       and scores[index].right == calls.count(call => names(sheet.named, call))
@@ -30,12 +33,14 @@ spec fn are_scores(scores: [Score], calls: [Call], sheets: [Sheet]) -> Bool {
 }
 
 // Otherwise it counts against the room that rang.
-spec fn are_room_marks(rooms: [RoomMarks], calls: [Call], sheets: [Sheet]) -> Bool {
+spec fn are_room_marks(rooms: [RoomMarks], calls: [Asked], sheets: [Sheet]) -> Bool {
   every index, room in rooms {
-    room.calls == sheets.size * calls.count(call => call.room == index)
-      and room.missed == sheets.sum(sheet => missed_in(calls, sheet.named, index))
+    room.calls == sheets.size * calls.count(call => call.room == index + 1)
+      and room.missed == sheets.sum(sheet => missed_in(calls, sheet.named, index + 1))
   }
 }
+
+spec fn total_missed(rooms: [RoomMarks]) -> Int { rooms.sum(room => room.missed) }
 
 pub fn mark(rang: Answers, sheets: [Sheet], room_count: Size) -> Marks {
   spec heard = calls_in(rang)
@@ -44,7 +49,7 @@ pub fn mark(rang: Answers, sheets: [Sheet], room_count: Size) -> Marks {
   claim result.rooms.size == room_count and are_room_marks(result.rooms, heard, sheets)
 
   // No call is lost, or counted twice.
-  claim result.scores.sum(score => score.right) + result.rooms.sum(room => room.missed)
+  claim result.scores.sum(score => score.right) + total_missed(result.rooms)
     == sheets.size * result.calls
 
   calls = calls_in(rang)
@@ -52,7 +57,7 @@ pub fn mark(rang: Answers, sheets: [Sheet], room_count: Size) -> Marks {
   for done, sheet in sheets {
     invariant are_scores(scores, calls, sheets[..done])
     invariant rooms.size == room_count and are_room_marks(rooms, calls, sheets[..done])
-    invariant scores.sum(score => score.right) + rooms.sum(room => room.missed) == done * calls.size
+    invariant scores.sum(score => score.right) + total_missed(rooms) == done * calls.size
 
     right = mark_calls(calls, rang, sheet.named, edit rooms)
     scores.push(Score { listener: sheet.listener, right })
@@ -61,13 +66,13 @@ pub fn mark(rang: Answers, sheets: [Sheet], room_count: Size) -> Marks {
   Marks { calls: calls.size, scores, rooms }
 }
 
-fn calls_in(rang: Answers) -> List<Call> {
+fn calls_in(rang: Answers) -> List<Asked> {
   // Each room that rang in a question is one call, and there are no others.
-  claim every call: Call { result.count_of(call) == Int(names(rang, call)) }
+  claim every call: Asked { result.count_of(call) == Int(names(rang, call)) }
 
-  var calls = List<Call>()
+  var calls = List<Asked>()
   for question, rooms in rang {
-    invariant every call: Call {
+    invariant every call: Asked {
       calls.count_of(call) == Int(names(rang, call) and not _rest.has(call.question))
     }
 
@@ -77,46 +82,47 @@ fn calls_in(rang: Answers) -> List<Call> {
   calls
 }
 
-fn calls_for(question: Int, rooms: Set<Int>) -> List<Call> {
-  claim every call: Call {
+fn calls_for(question: Int, rooms: Set<RoomNumber>) -> List<Asked> {
+  claim every call: Asked {
     result.count_of(call) == Int(call.question == question and rooms.has(call.room))
   }
 
-  var calls = List<Call>()
-  for room in rooms { calls.push(Call { question, room }) }
+  var calls = List<Asked>()
+  for room in rooms { calls.push(Asked { question, room }) }
 
   calls
 }
 
-spec fn has_added(after: [RoomMarks], before: [RoomMarks], calls: [Call], named: Answers) -> Bool {
+spec fn has_added(after: [RoomMarks], before: [RoomMarks], calls: [Asked], named: Answers) -> Bool {
   after.size == before.size and every index, room in after {
-    room.calls == before[index].calls + calls.count(call => call.room == index)
-      and room.missed == before[index].missed + missed_in(calls, named, index)
+    room.calls == before[index].calls + calls.count(call => call.room == index + 1)
+      and room.missed == before[index].missed + missed_in(calls, named, index + 1)
   }
 }
 
 // Adds one listener's answers to the rooms' marks, and returns how many calls were right.
-fn mark_calls(calls: [Call], rang: Answers, named: Answers, edit rooms: [RoomMarks]) -> Int {
+fn mark_calls(calls: [Asked], rang: Answers, named: Answers, edit rooms: [RoomMarks]) -> Int {
   claim result == calls.count(call => names(named, call))
   claim has_added(rooms, old rooms, calls, named)
-  claim result + rooms.sum(room => room.missed) == (old rooms).sum(room => room.missed) + calls.size
+  claim result + total_missed(rooms) == total_missed(old rooms) + calls.size
 
   var right = 0
   for done, call in calls {
     invariant right == calls[..done].count(earlier => names(named, earlier))
     invariant has_added(rooms, old rooms, calls[..done], named)
-    invariant right + rooms.sum(room => room.missed) == (old rooms).sum(room => room.missed) + done
+    invariant right + total_missed(rooms) == total_missed(old rooms) + done
 
-    rooms[call.room].calls += 1
+    edit room = marks_of(edit rooms, call.room)
+    room.calls += 1
     answer = named.get(call.question)
     if answer?.has(call.room) == true {
       right += 1
       continue
     }
 
-    rooms[call.room].missed += 1
+    room.missed += 1
     if answer is some(given) and stand_in(rang[call.question], given) is some(other) {
-      rooms[call.room].taken_for.increment(other)
+      room.taken_for.increment(other)
     }
   }
 
@@ -124,7 +130,7 @@ fn mark_calls(calls: [Call], rang: Answers, named: Answers, edit rooms: [RoomMar
 }
 
 // The room that was named in place of the one that was missed, if there's just one of each.
-fn stand_in(rang: Set<Int>, named: Set<Int>) -> Int? {
+fn stand_in(rang: Set<RoomNumber>, named: Set<RoomNumber>) -> RoomNumber? {
   [_] = rang.difference(named).keys() else return none
   [other] = named.difference(rang).keys() else return none
   other
@@ -134,12 +140,13 @@ pub fn Marks.text(self, rooms: [Room]) -> Text {
   var text = ""
   for score in @scores { text += "{score.listener}: {score.right} of {@calls}\n" }
 
-  missed = highest_first(Map.of(rooms, room => (room.number - 1, @rooms[room.number - 1].missed)))
+  name_of = Map.of(rooms, room => (room.number, room.name))
+  missed = highest_first(Map.of(rooms, room => (room.number, marks_of(@rooms, room.number).missed)))
   if not missed.is_empty() { text += "\nMissed:\n" }
-  for (index, count) in missed {
-    text += "  {rooms[index].name}: {count} of {@rooms[index].calls}"
-    others = highest_first(@rooms[index].taken_for)
-      .map(((other, times)) => { "{rooms[other].name} ({times})" })
+  for (room, count) in missed {
+    text += "  {name_of[room]}: {count} of {marks_of(@rooms, room).calls}"
+    others = highest_first(marks_of(@rooms, room).taken_for)
+      .map(((other, times)) => { "{name_of[other]} ({times})" })
 
     if not others.is_empty() { text += ", taken for {others.join(", ")}" }
     text += "\n"
@@ -148,9 +155,9 @@ pub fn Marks.text(self, rooms: [Room]) -> Text {
   text
 }
 
-// Each room's index and its count, unless that's 0. A tie goes by the plan's order.
-fn highest_first(counts: Map<Int, Int>) -> List<(Int, Int)> {
+// Each room and its count, unless that's 0. A tie goes by the plan's order.
+fn highest_first(counts: Map<RoomNumber, Int>) -> List<(RoomNumber, Int)> {
   counts
-    .filter_map((index, count) => if count > 0 { (index, count) } else { none })
-    .sorted_by(((index, count)) => (-count, index))
+    .filter_map((room, count) => if count > 0 { (room, count) } else { none })
+    .sorted_by(((room, count)) => (-count, room))
 }

@@ -13,10 +13,13 @@ import ./text_file { BadLine, Mistake }
 // The most urgent comes first.
 pub type Urgency = urgent | normal | calm
 
-// `number` is the room's place in the plan, from 1. `is_replaced` is true if its chime was retired
-// in this run, and `is_closed` if the room is closed for this run. Neither is saved.
+// A room's place in the plan, from 1.
+pub type RoomNumber = Int where it >= 1
+
+// `is_replaced` is true if the room's chime was retired in this run, and `is_closed` if the room is
+// closed for this run. Neither is saved.
 pub data Room {
-  number: Int,
+  number: RoomNumber,
   name: Text,
   urgency: Urgency,
   in_use: Chime?,
