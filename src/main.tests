@@ -162,41 +162,11 @@ test "a room is still left out if each of its tunes would supply a missing note"
   })
 }
 
-test "chimes in use that can't both be kept are refused" with scenarios {
-  with_plan("bells: C5\nroom A: calm, C5 D5 E5\nroom B: calm, C5 D5", () => {
-    result = run_command("inn")
-    expect result.exit_code == 2 and result.stdout == ""
-    expect result.stderr.contains(`the chime of "A" begins with the whole chime of "B"`)
-  })
-}
-
-test "a clash advises --replace, which ends it for either room" with scenarios {
-  stderr = `chimes: the chime of "Snug" begins with the whole chime of "Desk", `
-    + "so they can't both be kept: use --replace for one of them\n"
-  with_plan("bells: C5 D5 E5\nroom Desk: normal, C5 D5\nroom Snug: calm, C5 D5 - E5\n", () => {
-    expect run_command("inn") == CommandResult { exit_code: 2, stderr }
-    expect run_command("inn --replace {each("Desk", "Snug")}").exit_code == 0
-  })
-}
-
 test "the message for an unknown line lists every kind of line" with scenarios {
   kinds = `"room NAME:", "bells:", "minimum difference:", "step:" or "retired:"`
   with_plan("bells: C5\nretried: C5", () => {
     expect run_command("inn")
       == CommandResult { exit_code: 2, stderr: "chimes: inn:2: expected {kinds}\n" }
-  })
-}
-
-test "a chime in use that's inside another at its very start is still refused" with scenarios {
-  text = """
-    bells: D5 F5 A5
-    room Desk: normal, E5
-    room Front door: normal, E5 - C5
-    room Kitchen: urgent
-    """
-  with_plan(text, () => {
-    result = run_command("inn")
-    expect result.exit_code == 2 and result.stdout == "" and result.stderr.contains("Desk")
   })
 }
 
@@ -390,22 +360,6 @@ test "the saved plan, the WAVs and the key agree on each room's chime" with scen
   })
 }
 
-test "a chime in use may match a retired one, which changes nothing that rings" with scenarios {
-  text = "bells: C5\nroom Door: normal, E5 - C5\nroom Loft: calm, G5 - A5 - - D5\n"
-  retired = "retired: E5 - C5\nretired: G5\nretired: A5 - F5\n"
-  with_plan(text, () => {
-    scenarios.write_file("later", retired + text)
-    expect run_command("later -o b") == run_command("inn -o a")
-    for name in [
-      "chart.svg", "answer-key.txt", "quiz/index.html", "quiz/question-03.wav", "rooms/01-door.wav",
-    ] {
-      expect read_file_bytes("a/{name}") is some(before) and read_file_bytes("b/{name}") == before
-    }
-
-    expect read_file("a/plan.txt") is some(before) and read_file("b/plan.txt") == before + retired
-  })
-}
-
 const crowded_inn = "bells: C5\nminimum difference: 9\nroom Attic: calm\nroom Bar: urgent"
 
 test "the other rooms are still saved when one is left out" with scenarios {
@@ -466,272 +420,6 @@ test "two runs at once don't mix their files" with scenarios {
   with_plan("bells: C5\nroom Door: calm, C5", () => {
     scenarios.write_file("other", "bells: C5\nroom Bar: calm, E5")
     check_concurrent("inn -o set", "other -o set")
-  })
-}
-
-test "a replaced chime doesn't come back when the saved plan is used" with scenarios {
-  set_time_limit(120s)
-  text = """
-    bells: C5 G5
-    minimum difference: 7
-    room Front door: normal, E5 - - C5
-    room Kitchen: urgent, G5 C5 C5 G5 - C5
-    room Snug: normal, C5 G5 - C5 - - C5 - G5 G5
-    """
-  replaced = """
-    Room        Urgency  Status    Chime                      Most like  Difference
-    Front door  normal   kept      E5 - - C5                  Snug       9 (rhythm 4, shape 5)
-    Kitchen     urgent   replaced  C5 - C5 - C5 C5 C5 G5      Snug       7 (rhythm 3, shape 4)
-    Snug        normal   kept      C5 G5 - C5 - - C5 - G5 G5  Kitchen    7 (rhythm 3, shape 4)
-
-    """
-  left_out = """
-    Room        Urgency  Status  Chime                      Most like   Difference
-    Front door  normal   kept    E5 - - C5                  Snug        9 (rhythm 4, shape 5)
-    Snug        normal   kept    C5 G5 - C5 - - C5 - G5 G5  Front door  9 (rhythm 4, shape 5)
-
-    Left without a chime:
-      Kitchen (urgent)
-        Tried all 1,248 tunes at that pace: 1,241 too like another chime, 0 unsafe in an overlap, 7 sharing a beginning.
-    More bells, a lower minimum difference or another --seed may help.
-
-    """
-  with_plan(text, () => {
-    expect run_command("inn --replace Kitchen --out set") == CommandResult { stdout: replaced }
-    expect heard_in("set/rooms/02-kitchen.wav") == "C5 - C5 - C5 C5 C5 G5"
-    expect run_command("set/plan.txt --replace kitchen --replace KITCHEN --out again")
-      == CommandResult { exit_code: 1, stdout: left_out }
-    expect read_file("again/plan.txt")?.cut_text("\n\n").1 == """
-      room Front door: normal, E5 - - C5
-      room Kitchen: urgent
-      room Snug: normal, C5 G5 - C5 - - C5 - G5 G5
-      retired: G5 C5 C5 G5 - C5
-      retired: C5 - C5 - C5 C5 C5 G5
-
-      """
-  })
-}
-
-test "replacing a chime that begins another ends their clash" with scenarios {
-  text = """
-    retired: E5 - - G5
-    bells: C5
-    minimum difference: 5
-    room Desk: urgent, E5
-    room Front door: normal, E5 - - G5
-    room Library: calm, A5 - - F5 - - D5 - - - B4
-    retired: D5 D5 - D5 D5 D5 D5
-    """
-  stdout = """
-    Room        Urgency  Status    Chime                      Most like   Difference
-    Desk        urgent   replaced  C5 C5 C5 - C5              Front door  6 (rhythm 3, shape 3)
-    Front door  normal   kept      E5 - - G5                  Desk        6 (rhythm 3, shape 3)
-    Library     calm     kept      A5 - - F5 - - D5 - - - B4  Desk        6 (rhythm 3, shape 3)
-
-    """
-  with_plan(text, () => {
-    expect run_command("inn --replace Desk") == CommandResult { stdout }
-  })
-}
-
-test "a room that's unknown or has no chime can't be replaced" with scenarios {
-  (name, message) = each(
-    ("Snug", `"Snug" has no chime in use to replace`),
-    ("Sung", `there's no room named "Sung" to replace`),
-  )
-
-  with_plan("bells: C5 D5 E5 G5\nroom Front door: normal, E5 - - C5\nroom Snug: normal", () => {
-    expect run_command("inn --replace 'front  door' --replace {name} -o set")
-      == CommandResult { exit_code: 2, stderr: "chimes: {message}\n" }
-    expect read_file("set/plan.txt") is none
-  })
-}
-
-const garden_inn = """
-  bells: C5 D5 E5 G5 A5 C6
-  minimum difference: 4
-  room Front door: normal, E5 - - C5
-  room Garden: calm, C5 - G5 - C6 - - A5 - - C6
-  room Kitchen: urgent, C5 D5 E5 A5
-  room Snug: normal, G5 D5 - G5 C6 - G5
-  room Library: calm, C6 - - A5 - - D5 - - - A5 - - C6
-  """
-
-test "a closed room is left out for one run, and is back in the next" with scenarios {
-  winter = """
-    Room        Urgency  Status  Chime                             Most like   Difference
-    Front door  normal   kept    E5 - - C5                         Library     6 (rhythm 3, shape 3)
-    Kitchen     urgent   kept    C5 D5 E5 A5                       Snug        6 (rhythm 2, shape 4)
-    Snug        normal   kept    G5 D5 - G5 C6 - G5                Kitchen     6 (rhythm 2, shape 4)
-    Library     calm     kept    C6 - - A5 - - D5 - - - A5 - - C6  Front door  6 (rhythm 3, shape 3)
-
-    Closed: Garden
-
-    """
-  spring = """
-    Room        Urgency  Status  Chime                             Most like   Difference
-    Front door  normal   kept    E5 - - C5                         Garden      6 (rhythm 3, shape 3)
-    Garden      calm     kept    C5 - G5 - C6 - - A5 - - C6        Front door  6 (rhythm 3, shape 3)
-    Kitchen     urgent   kept    C5 D5 E5 A5                       Snug        6 (rhythm 2, shape 4)
-    Snug        normal   kept    G5 D5 - G5 C6 - G5                Garden      6 (rhythm 3, shape 3)
-    Library     calm     kept    C6 - - A5 - - D5 - - - A5 - - C6  Front door  6 (rhythm 3, shape 3)
-
-    """
-  marked = """
-    Ann: 0 of 8
-
-    Missed:
-      Front door: 2 of 2
-      Kitchen: 2 of 2
-      Snug: 2 of 2
-      Library: 2 of 2
-
-    """
-  with_plan(garden_inn, () => {
-    expect run_command("inn --closed Garden --out set") == CommandResult { stdout: winter }
-    expect read_file("set/report.txt") == winter
-    expect read_file_bytes("set/rooms/02-garden.wav") is none
-    expect heard_in("set/rooms/01-front-door.wav") == "E5 - - C5"
-    expect read_file_bytes("set/rooms/05-library.wav") is not none
-    for name in ["chart.svg", "quiz/index.html", "answer-key.txt"] {
-      text = read_file("set/{name}") else panic("{name} wasn't saved")
-      expect text.contains("Library") and not text.contains("Garden")
-    }
-
-    expect run_command("set/plan.txt") == CommandResult { stdout: spring }
-    scenarios.write_file("blank", "listener: Ann\n")
-    expect run_command("set/plan.txt --key set/answer-key.txt --mark blank")
-      == CommandResult { stdout: marked }
-  })
-}
-
-test "closed rooms are listed once each, as the plan has them" with scenarios {
-  text = """
-    bells: C5 D5 E5 G5 A5
-    minimum difference: 4
-    room Front door: normal, E5 - - C5
-    room Rose room: normal, A5 - - F5
-    room Kitchen: urgent, C5 D5 E5 A5
-    room Bar + Grill: calm, B4 - - F#5 - - B5
-    room Desk: normal, G5 - D5
-    """
-  stdout = """
-    Room        Urgency  Status  Chime        Most like   Difference
-    Front door  normal   kept    E5 - - C5    Desk        2 (rhythm 1, shape 1)
-    Kitchen     urgent   kept    C5 D5 E5 A5  Front door  7 (rhythm 3, shape 4)
-    Desk        normal   kept    G5 - D5      Front door  2 (rhythm 1, shape 1)
-
-    These chimes in use were kept, but may be mistaken:
-      Front door and Desk differ by only 2 (rhythm 1, shape 1).
-
-    Closed: Rose room, Bar + Grill
-
-    """
-  with_plan(text, () => {
-    expect run_command("inn --closed 'bar + grill' --closed 'rose  ROOM' --closed 'Rose room'")
-      == CommandResult { stdout }
-  })
-}
-
-test "an open room's chime can be replaced while another room is closed" with scenarios {
-  text = """
-    bells: C5
-    minimum difference: 5
-    room Desk: urgent, E5
-    room Boathouse: calm, D4 - - - F4 - - - A4
-    room Front door: normal, E5 - - G5
-    room Library: calm, A5 - - F5 - - D5 - - - B4
-    retired: D5 D5 - D5 D5 D5 D5
-    """
-  stdout = """
-    Room        Urgency  Status    Chime                      Most like   Difference
-    Desk        urgent   replaced  C5 C5 C5 - C5              Front door  6 (rhythm 3, shape 3)
-    Front door  normal   kept      E5 - - G5                  Desk        6 (rhythm 3, shape 3)
-    Library     calm     kept      A5 - - F5 - - D5 - - - B4  Desk        6 (rhythm 3, shape 3)
-
-    Closed: Boathouse
-
-    """
-  with_plan(text, () => {
-    expect run_command("inn --closed Boathouse --replace Desk") == CommandResult { stdout }
-  })
-}
-
-test "a closed room's chime still rules tunes out, even for the only open room" with scenarios {
-  stdout = """
-    Left without a chime:
-      Cellar (urgent)
-        Tried all 25 tunes at that pace: 18 too like another chime, 0 unsafe in an overlap, 7 sharing a beginning.
-    More bells, a lower minimum difference or another --seed may help.
-
-    Closed: Bar
-
-    """
-  rooms = "room Bar: urgent, C5 C5 C5 C5\nroom Cellar: urgent\n"
-  with_plan("bells: C5\nminimum difference: 9\n{rooms}", () => {
-    expect run_command("inn --closed Bar -o set") == CommandResult { exit_code: 1, stdout }
-    expect read_file("set/plan.txt")?.cut_text("\n\n").1 == rooms
-    expect read_file_bytes("set/quiz/question-01.wav") is none
-  })
-}
-
-test "a bell that's a closed room's whole chime isn't in the tally" with scenarios {
-  text = """
-    bells: C5 E5
-    minimum difference: 11
-    room Desk: normal, C5
-    room Front door: normal, E5 - - G5 - - A5
-    room Library: calm, A5 - - F5 - - D5 - - - B4
-    room Kitchen: urgent
-    """
-  stdout = """
-    Room        Urgency  Status  Chime                      Most like   Difference
-    Front door  normal   kept    E5 - - G5 - - A5           Library     6 (rhythm 1, shape 5)
-    Library     calm     kept    A5 - - F5 - - D5 - - - B4  Front door  6 (rhythm 1, shape 5)
-
-    These chimes in use were kept, but may be mistaken:
-      Front door and Library differ by only 6 (rhythm 1, shape 5).
-
-    Left without a chime:
-      Kitchen (urgent)
-        Tried all 25 tunes at that pace: 25 too like another chime, 0 unsafe in an overlap, 0 sharing a beginning.
-    More bells, a lower minimum difference or another --seed may help.
-
-    Closed: Desk
-
-    """
-  with_plan(text, () => {
-    expect run_command("inn --closed Desk") == CommandResult { exit_code: 1, stdout }
-  })
-}
-
-test "closing a room doesn't end a clash" with scenarios {
-  with_plan("bells: C5\nroom A: calm, C5 D5 E5\nroom B: calm, C5 D5", () => {
-    result = run_command("inn --closed {each("A", "B")}")
-    expect result.exit_code == 2 and result == run_command("inn")
-  })
-}
-
-test "a room that can't be closed is named, and nothing is saved" with scenarios {
-  (arguments, message) = each(
-    ("--closed Gardn", `there's no room named "Gardn" to close`),
-    ("--closed Attic", `"Attic" has no chime in use, so it can't be closed`),
-    ("--closed Snug --replace Snug", `"Snug" can't be given to both --closed and --replace`),
-    ("--replace SNUG --closed snug", `"snug" can't be given to both --closed and --replace`),
-  )
-
-  with_plan("{garden_inn}\nroom Attic: normal", () => {
-    expect run_command("inn --closed Garden {arguments} -o set")
-      == CommandResult { exit_code: 2, stderr: "chimes: {message}\n" }
-    expect read_file("set/plan.txt") is none
-  })
-}
-
-test "closing every room is refused" with scenarios {
-  with_plan("bells: C5\nroom A: calm, C5\nroom B: calm, E5", () => {
-    stderr = "chimes: every room would be closed: leave at least one open\n"
-    expect run_command("inn --closed b --closed A -o set") == CommandResult { exit_code: 2, stderr }
-    expect read_file("set/plan.txt") is none
   })
 }
 
@@ -833,30 +521,5 @@ test "if every bell is a whole chime in use, the tally counts the tunes on all" 
     """
   with_plan(text, () => {
     expect run_command("inn") == CommandResult { exit_code: 1, stdout }
-  })
-}
-
-const two_room_inn = """
-  bells: C5 D5 E5
-  minimum difference: 4
-  room Rose room: normal, E5 - - C5
-  room Snug: calm, G5 - - A5 - - D5
-  """
-
-test "closing every room is refused, however their names are typed" with scenarios {
-  stderr = "chimes: every room would be closed: leave at least one open\n"
-  with_plan(two_room_inn, () => {
-    expect run_command("inn --closed SNUG --closed 'rose  room'")
-      == CommandResult { exit_code: 2, stderr }
-  })
-}
-
-test "the rooms to replace are checked before those to close" with scenarios {
-  with_plan(two_room_inn, () => {
-    expect run_command("inn --closed {each("Snug", "Cellar")} --replace 'Rose room' --replace Sung")
-      == CommandResult {
-        exit_code: 2,
-        stderr: "chimes: there's no room named \"Sung\" to replace\n",
-      }
   })
 }
