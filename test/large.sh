@@ -23,7 +23,7 @@ sed 's/ new  / kept /' first | diff - second
 # A thousand listeners who get everything right, and as many who answer nothing.
 for number in $(seq 1000); do
   echo "listener: Keen $number"
-  tail -n +3 set/answer-key.txt
+  grep '^quiz: \|^[0-9]*\. ' set/answer-key.txt
   echo "listener: Absent $number"
 done > sheets
 "$PROGRAM" set/plan.txt --key set/answer-key.txt --mark sheets > marks

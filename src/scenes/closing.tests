@@ -1,6 +1,6 @@
 // Closing rooms with --closed.
 import server/scenarios { CommandResult, read_file, read_file_bytes, run_command }
-import ../main { heard_in, with_plan }
+import ../main { heard_in, saved_text, with_plan }
 
 const garden_inn = """
   bells: C5 D5 E5 G5 A5 C6
@@ -56,7 +56,7 @@ test "a closed room is left out for one run, and is back in the next" with scena
     expect heard_in("set/rooms/01-front-door.wav") == "E5 - - C5"
     expect read_file_bytes("set/rooms/05-library.wav") is not none
     for name in ["chart.svg", "quiz/index.html", "answer-key.txt"] {
-      text = read_file("set/{name}") else panic("{name} wasn't saved")
+      text = saved_text("set/{name}")
       expect text.contains("Library") and not text.contains("Garden")
     }
 

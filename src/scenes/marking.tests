@@ -1,50 +1,40 @@
 // Marking a quiz with --key and --mark.
 import server/scenarios { CommandResult, read_file, run_command }
-import ../main { with_plan }
+import ../main { key_heading, key_in, with_files, with_plan }
 
-fn with_quiz(sheets: Str, scene: fn()) {
-  text = """
-    bells: C5 D5 E5 G5 A5
-    room Snug: normal
-    room Kitchen: urgent
-    room Attic: calm
-    room Blue room: normal
-    """
-  key = """
-    Answer key. Where two rooms ring together, either order is right.
-
-    1. Attic
-    2. Snug
-    3. Blue room
-    4. Kitchen
-    5. Snug + Attic
-    6. Blue room + Kitchen
-
-    """
-  with_plan(text, () => {
-    scenarios.write_file("key", key)
-    scenarios.write_file("sheets", sheets)
-    scene()
-  })
+fn with_quiz(inn: Str, key: Str, sheets: Str, scene: fn()) {
+  with_files([("inn", inn), ("key", key), ("sheets", sheets)], scene)
 }
+
+const four_room_inn = """
+  bells: C5 D5 E5 G5 A5
+  room Snug: normal
+  room Kitchen: urgent
+  room Attic: calm
+  room Blue room: normal
+  """
+
+const key_without_code = key_heading + """
+  1. Attic
+  2. Snug
+  3. Blue room
+  4. Kitchen
+  5. Snug + Attic
+  6. Blue room + Kitchen
+
+  """
+
+const heron_inn = """
+  bells: C5 D5 E5 G5 A5 C6
+  minimum difference: 4
+  room Front door: normal, E5 - - C5
+  room Kitchen: urgent, C5 D5 E5 A5
+  room Snug: normal, G5 D5 - G5 C6 - G5
+  """
 
 const heron_answers = "1. Snug\n2. Front door\n3. Kitchen\n4. Kitchen + Snug\n"
-
-fn with_coded_quiz(scene: fn()) {
-  text = """
-    bells: C5 D5 E5 G5 A5 C6
-    minimum difference: 4
-    room Front door: normal, E5 - - C5
-    room Kitchen: urgent, C5 D5 E5 A5
-    room Snug: normal, G5 D5 - G5 C6 - G5
-    """
-  heading = "Answer key. Where two rooms ring together, either order is right.\n\n"
-  with_plan(text, () => {
-    scenarios.write_file("key", "{heading}quiz: 7F3A21C9\n{heron_answers}")
-    scenarios.write_file("ann", "listener: Ann\nquiz: 7F3A21C9\n{heron_answers}")
-    scene()
-  })
-}
+const heron_key = "{key_heading}quiz: 7F3A21C9\n{heron_answers}"
+const heron_sheet = "listener: Ann\nquiz: 7F3A21C9\n{heron_answers}"
 
 const quoted_inn = """
   bells: C5
@@ -94,7 +84,7 @@ test "a quiz is marked by listener, and then by room" with scenarios {
       Kitchen: 2 of 6
 
     """
-  with_quiz(sheets, () => {
+  with_quiz(four_room_inn, key_without_code, sheets, () => {
     expect run_command("inn --key key --mark sheets") == CommandResult { stdout }
   })
 }
@@ -103,11 +93,8 @@ test "several files are marked in the order given" with scenarios {
   key = "1. Snug\n2. \"Bar + Grill\"\n3. \"Bar + Grill\" + Snug\n"
   zoe = "listener: Zoe\n1. Snug\n2. \"Bar + Grill\"\n3. Snug + \"bar + grill\"\n"
   ann = "listener: Ann\r\n1. snug\r\n2. \"Bar + Grill\"\r\n3. \"Bar + Grill\" + Snug\r\n"
-  with_plan("bells: C5 D5 E5 G5\nroom Bar + Grill: normal\nroom Snug: calm", () => {
-    for (name, text) in [("key", key), ("zoe", zoe), ("ann", ann)] {
-      scenarios.write_file(name, text)
-    }
-
+  inn = "bells: C5 D5 E5 G5\nroom Bar + Grill: normal\nroom Snug: calm"
+  with_files([("inn", inn), ("key", key), ("zoe", zoe), ("ann", ann)], () => {
     expect run_command("inn --key key --mark zoe --mark ann")
       == CommandResult { stdout: "Zoe: 4 of 4\nAnn: 4 of 4\n" }
   })
@@ -144,9 +131,7 @@ test "a key and sheets that were typed by hand are marked" with scenarios {
       Snug: 1 of 2, taken for "Loft" (1)
 
     """
-  with_plan(quoted_inn, () => {
-    scenarios.write_file("key", key)
-    scenarios.write_file("sheets", sheets)
+  with_quiz(quoted_inn, key, sheets, () => {
     expect run_command("inn --key key --mark sheets") == CommandResult { stdout }
   })
 }
@@ -154,8 +139,7 @@ test "a key and sheets that were typed by hand are marked" with scenarios {
 test "a quiz that was saved can be marked" with scenarios {
   with_plan("bells: C5\nroom A + B: calm, C5\nroom \"A\": calm, E5", () => {
     expect run_command("inn -o set").exit_code == 0
-    key = read_file("set/answer-key.txt") else panic("the key wasn't saved")
-    scenarios.write_file("sheets", "listener: Ann\n{key.lines()[1..].join("\n")}\nlistener: Bob")
+    scenarios.write_file("sheets", key_in("set").perfect_sheet("Ann") + "listener: Bob")
     expect run_command("set/plan.txt --key set/answer-key.txt --mark sheets") == CommandResult {
       stdout: "Ann: 4 of 4\nBob: 0 of 4\n\nMissed:\n  A + B: 2 of 4\n  \"A\": 2 of 4\n",
     }
@@ -185,26 +169,24 @@ test "sheets that name the key's quiz are marked" with scenarios {
       Front door: 1 of 3
 
     """
-  with_coded_quiz(() => {
+  with_quiz(heron_inn, heron_key, heron_sheet, () => {
     scenarios.write_file("typed", typed)
-    expect run_command("inn --key key --mark ann --mark typed") == CommandResult { stdout }
+    expect run_command("inn --key key --mark sheets --mark typed") == CommandResult { stdout }
   })
 }
 
 test "a sheet that names another quiz stops the marks" with scenarios {
   stderr = "chimes: dee:2: this sheet is for quiz 40B7E2D5, but the key is for quiz 7F3A21C9\n"
-  with_coded_quiz(() => {
+  with_quiz(heron_inn, heron_key, heron_sheet, () => {
     scenarios.write_file("dee", "listener: Dee\nquiz: 40B7E2D5\n{heron_answers}")
-    expect run_command("inn --key key --mark ann --mark dee")
+    expect run_command("inn --key key --mark sheets --mark dee")
       == CommandResult { exit_code: 2, stderr }
   })
 }
 
 test "a sheet's code is checked before the answers above it" with scenarios {
   stderr = "chimes: sheets:4: this sheet is for quiz 40B7E2D5, but the key doesn't name its quiz\n"
-  with_plan(quoted_inn, () => {
-    scenarios.write_file("key", "1. Snug\n")
-    scenarios.write_file("sheets", "listener: Ann\n1. Cellar\n\nquiz: 40b7e2d5\n")
+  with_quiz(quoted_inn, "1. Snug\n", "listener: Ann\n1. Cellar\n\nquiz: 40b7e2d5\n", () => {
     expect run_command("inn --key key --mark sheets") == CommandResult { exit_code: 2, stderr }
   })
 }
@@ -214,8 +196,7 @@ test "a perfect sheet for one quiz isn't marked against another's key" with scen
   with_plan(text, () => {
     expect run_command("inn --closed Attic -o first").exit_code == 0
     expect run_command("inn --closed Snug -o second").exit_code == 0
-    key = read_file("first/answer-key.txt") else panic("the key wasn't saved")
-    scenarios.write_file("ann", "listener: Ann\n{key.lines()[2..].join("\n")}")
+    scenarios.write_file("ann", key_in("first").perfect_sheet("Ann"))
     expect run_command("inn --key first/answer-key.txt --mark ann")
       == CommandResult { stdout: "Ann: 4 of 4\n" }
 
@@ -243,7 +224,7 @@ test "a mistake in any file is reported with its place, and there are no marks" 
     ("--key x", "", "x: there are no questions"),
   )
 
-  with_quiz("listener: Bob", () => {
+  with_quiz(four_room_inn, key_without_code, "listener: Bob", () => {
     scenarios.write_file("x", text)
     expect run_command("inn --mark sheets {arguments}")
       == CommandResult { exit_code: 2, stderr: "chimes: {message}\n" }
@@ -262,7 +243,7 @@ test "marking takes both of its options, and doesn't save, replace or close" wit
     ("--mark sheets --closed Snug", "given together"),
   )
 
-  with_quiz("listener: Ann", () => {
+  with_quiz(four_room_inn, key_without_code, "listener: Ann", () => {
     result = run_command("inn {arguments}")
     expect result.exit_code == 2 and result.stdout == "" and result.stderr.contains(says)
     expect read_file("set/plan.txt") is none
@@ -270,7 +251,7 @@ test "marking takes both of its options, and doesn't save, replace or close" wit
 }
 
 test "a second key is refused" with scenarios {
-  with_quiz("listener: Ann\n1. Attic", () => {
+  with_quiz(four_room_inn, key_without_code, "listener: Ann\n1. Attic", () => {
     scenarios.write_file("other", "1. Kitchen\n2. Snug")
     scenarios.write_file("dee", "listener: Dee\n1. Kitchen")
     second = each("--key other", "--key=other", "--key key")

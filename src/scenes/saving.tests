@@ -1,6 +1,6 @@
 // What --out saves, and what happens if it can't.
 import server/scenarios { CommandResult, check_concurrent, read_file, read_file_bytes, run_command }
-import ../main { heard_in, small_inn, with_plan }
+import ../main { heard_in, key_in, saved_text, small_inn, with_plan }
 
 test "each room's WAV plays the chime in the report" with scenarios {
   with_plan("{small_inn}\nstep: 250 ms", () => {
@@ -14,7 +14,7 @@ test "each room's WAV plays the chime in the report" with scenarios {
 test "a room can be added to the saved plan without changing any other" with scenarios {
   with_plan(small_inn, () => {
     expect run_command("inn -o first").exit_code == 0
-    saved = read_file("first/plan.txt") else panic("the plan wasn't saved")
+    saved = saved_text("first/plan.txt")
     scenarios.write_file("larger", "{saved}room Porch: urgent\n")
     expect run_command("larger -o second --seed 2").exit_code == 0
     expect read_file("second/plan.txt")?.starts_with("{saved}room Porch: urgent, ") == true
@@ -76,18 +76,15 @@ test "the answer key says what each question plays" with scenarios {
   for room, bell in calls { text += "room {room}: calm, {bell}\n" }
   with_plan(text, () => {
     expect run_command("inn -o set --seed {each(1, 2)}").exit_code == 0
-    key = read_file("set/answer-key.txt") else panic("the key wasn't saved")
-    answers = key.lines()[3..]
-    expect answers.size == 5 and read_file_bytes("set/quiz/question-06.wav") is none
-    for answer in answers {
-      (number, some(rooms)) = answer.cut_text(". ") else panic("an answer has a number")
-      bells = rooms.split_text(" + ").map(room => calls.get(room) else "?")
-      expect heard_in("set/quiz/question-0{number}.wav") == bells.sorted().join("+")
+    key = key_in("set")
+    expect key.answers.size == 5 and read_file_bytes("set/quiz/question-06.wav") is none
+    for answer in key.answers {
+      bells = answer.rooms.split_text(" + ").map(room => calls.get(room) else "?")
+      expect heard_in("set/quiz/question-0{answer.question}.wav") == bells.sorted().join("+")
     }
 
-    page = read_file("set/quiz/index.html") else panic("the page wasn't saved")
-    code = key.lines()[2].trim_prefix("quiz: ")
-    expect page.count("<audio") == 5 and code.size == 8 and page.contains(">{code}<")
+    page = saved_text("set/quiz/index.html")
+    expect page.count("<audio") == 5 and key.code.size == 8 and page.contains(">{key.code}<")
   })
 }
 
@@ -113,7 +110,7 @@ test "the saved plan, the WAVs and the key agree on each room's chime" with scen
     """
   with_plan(text, () => {
     expect run_command("inn -o set").exit_code == 0
-    saved = read_file("set/plan.txt") else panic("the plan wasn't saved")
+    saved = saved_text("set/plan.txt")
     var chimes = Map<Text, Text>()
     for index, name in ["calm", "kept", "urgent"] {
       line = saved.lines().first_where(each_line => each_line.starts_with("room {name}:"))
@@ -123,11 +120,11 @@ test "the saved plan, the WAVs and the key agree on each room's chime" with scen
     }
 
     expect chimes["kept"] == "E5 - - C5"
-    key = read_file("set/answer-key.txt") else panic("the key wasn't saved")
-    expect key.lines().size == 3 + 5
-    for index, answer in key.lines()[3..] {
-      heard = heard_in("set/quiz/question-0{index + 1}.wav")
-      match answer.trim_prefix("{index + 1}. ").cut_text(" + ") {
+    key = key_in("set")
+    expect key.answers.size == 5
+    for answer in key.answers {
+      heard = heard_in("set/quiz/question-0{answer.question}.wav")
+      match answer.rooms.cut_text(" + ") {
         (alone, none) => expect heard == chimes[alone]
         (first, some(second)) => {
           delays = List.filled_by(chimes[first].words().count(), delay => delay)
