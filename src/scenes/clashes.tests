@@ -2,40 +2,34 @@
 import server/scenarios { CommandResult, run_command }
 import ../main { with_plan }
 
-test "chimes in use that can't both be kept are refused" with scenarios {
-  with_plan("bells: C5\nroom A: calm, C5 D5 E5\nroom B: calm, C5 D5", () => {
-    result = run_command("inn")
-    expect result.exit_code == 2 and result.stdout == ""
-    expect result.stderr.contains(`the chime of "A" begins with the whole chime of "B"`)
-  })
-}
+const desk_and_snug = "bells: C5 D5 E5\nroom Desk: normal, C5 D5\nroom Snug: calm, C5 D5 - E5\n"
 
-test "a clash advises --replace, which ends it for either room" with scenarios {
-  stderr = `chimes: the chime of "Snug" begins with the whole chime of "Desk", `
+// The desk's bell is heard inside the doorbell, which is only a clash because it's at the start.
+const desk_and_door = """
+  bells: D5 F5 A5
+  room Desk: normal, E5
+  room Front door: normal, E5 - C5
+  room Kitchen: urgent
+  """
+
+test "a clash is refused with advice, even if one of its rooms is closed" with scenarios {
+  (text, longer, shorter) = each(
+    ("bells: C5\nroom A: calm, C5 D5 E5\nroom B: calm, C5 D5", "A", "B"),
+    (desk_and_snug, "Snug", "Desk"),
+    (desk_and_door, "Front door", "Desk"),
+  )
+
+  stderr = "chimes: the chime of \"{longer}\" begins with the whole chime of \"{shorter}\", "
     + "so they can't both be kept: use --replace for one of them\n"
-  with_plan("bells: C5 D5 E5\nroom Desk: normal, C5 D5\nroom Snug: calm, C5 D5 - E5\n", () => {
-    expect run_command("inn") == CommandResult { exit_code: 2, stderr }
-    expect run_command("inn --replace {each("Desk", "Snug")}").exit_code == 0
-  })
-}
-
-test "a chime in use that's inside another at its very start is still refused" with scenarios {
-  text = """
-    bells: D5 F5 A5
-    room Desk: normal, E5
-    room Front door: normal, E5 - C5
-    room Kitchen: urgent
-    """
   with_plan(text, () => {
-    result = run_command("inn")
-    expect result.exit_code == 2 and result.stdout == "" and result.stderr.contains("Desk")
+    command = each("inn", "inn --closed '{longer}'", "inn --closed '{shorter}'")
+    expect run_command(command) == CommandResult { exit_code: 2, stderr }
   })
 }
 
-test "closing a room doesn't end a clash" with scenarios {
-  with_plan("bells: C5\nroom A: calm, C5 D5 E5\nroom B: calm, C5 D5", () => {
-    result = run_command("inn --closed {each("A", "B")}")
-    expect result.exit_code == 2 and result == run_command("inn")
+test "replacing either room ends a clash" with scenarios {
+  with_plan(desk_and_snug, () => {
+    expect run_command("inn --replace {each("Desk", "Snug")}").exit_code == 0
   })
 }
 

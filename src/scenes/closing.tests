@@ -182,19 +182,16 @@ test "a room that can't be closed is named, and nothing is saved" with scenarios
   })
 }
 
-test "closing every room is refused" with scenarios {
-  with_plan("bells: C5\nroom A: calm, C5\nroom B: calm, E5", () => {
-    stderr = "chimes: every room would be closed: leave at least one open\n"
-    expect run_command("inn --closed b --closed A -o set") == CommandResult { exit_code: 2, stderr }
-    expect read_file("set/plan.txt") is none
-  })
-}
-
 test "closing every room is refused, however their names are typed" with scenarios {
-  stderr = "chimes: every room would be closed: leave at least one open\n"
-  with_plan(two_room_inn, () => {
-    expect run_command("inn --closed SNUG --closed 'rose  room'")
-      == CommandResult { exit_code: 2, stderr }
+  (text, arguments) = each(
+    ("bells: C5\nroom A: calm, C5\nroom B: calm, E5", "--closed b --closed A -o set"),
+    (two_room_inn, "--closed SNUG --closed 'rose  room'"),
+  )
+
+  with_plan(text, () => {
+    stderr = "chimes: every room would be closed: leave at least one open\n"
+    expect run_command("inn {arguments}") == CommandResult { exit_code: 2, stderr }
+    expect read_file("set/plan.txt") is none
   })
 }
 
