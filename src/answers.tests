@@ -1,9 +1,7 @@
-fn rooms_named(names: [Str]) -> List<Room> {
-  plan.parse("bells: C5\n" + names.map(name => "room {name}: calm\n").join("")).rooms
-}
+import ./inns { Inn, calm }
 
 fn key_of(file: [u8]) -> Key {
-  read_key(file, rooms_named(["Snug", "Blue room", "Bar + Grill"]))
+  read_key(file, Inn([calm("Snug"), calm("Blue room"), calm("Bar + Grill")]).rooms)
 }
 
 fn answers_of(pairs: [(Int, List<RoomNumber>)]) -> Answers {
@@ -72,7 +70,7 @@ table Piece | text: Str {
 
 test "a saved key reads back with any names" (first: List<Piece>, second: List<Piece>) {
   names = [first, second].map(pieces => pieces.map(piece => piece.text).join(""))
-  rooms = rooms_named([names[0], names[1]]) catch _ { return }
+  rooms = (Inn([calm(names[0]), calm(names[1])]).plan().rooms) catch _ { return }
   asked: List<quiz.Question> = [
     quiz.Question { number: 1, rooms: [rooms[1]], calls: [] },
     quiz.Question { number: 2, rooms, calls: [] },

@@ -1,15 +1,6 @@
+import ./inns { Inn, normal, using }
 import ./mixing
 import ./samples { FewTunes, Tune }
-
-fn rooms_with(chimes: [Str]) -> List<Room> {
-  var rooms = List<Room>()
-  for index, notation in chimes {
-    in_use = chime.parse(notation)
-    rooms.push(Room { number: index + 1, name: "{index + 1}", urgency: :normal, in_use })
-  }
-
-  rooms
-}
 
 fn objection_to(
   notation: Str,
@@ -17,22 +8,21 @@ fn objection_to(
   minimum: Minimum = 1,
   retired: [Str] = [],
 ) -> Objection? {
-  var board = Board(rooms_with(in_use), minimum, retired.map(tune => chime.parse(tune)))
-  room = Room { number: in_use.size + 1, name: "new", urgency: :normal, in_use: none }
-  objection = board.offer(room, chime.parse(notation))
+  var board = Inn(using(in_use), minimum: minimum, retired: retired).board()
+  objection = board.offer(normal("new"), chime.parse(notation))
   expect board.entries.size == in_use.size + Int(objection is none)
   objection
 }
 
 test "chimes in use are kept even if they're alike" {
-  board = Board(rooms_with(["E5 - C5", "G5 - E5"]), 9)
+  board = Inn(using(["E5 - C5", "G5 - E5"]), minimum: 9).board()
   expect board.entries.map(entry => entry.chime.notation()) == ["E5 - C5", "G5 - E5"]
 }
 
 test "a chime in use can't be the beginning of another" {
-  expect Board(rooms_with(["C5 D5", "G5", "C5 D5 E5"]), 1) fails Clash { shorter: "1", longer: "3" }
-  expect Board(rooms_with(["C5 D5 E5", "C5 D5"]), 1) fails Clash { shorter: "2", longer: "1" }
-  expect Board(rooms_with(["C5 D5", "C5 D5"]), 1) fails Clash { shorter: "1", longer: "2" }
+  expect Inn(using(["C5 D5", "G5", "C5 D5 E5"])).board() fails Clash { shorter: "R1", longer: "R3" }
+  expect Inn(using(["C5 D5 E5", "C5 D5"])).board() fails Clash { shorter: "R2", longer: "R1" }
+  expect Inn(using(["C5 D5", "C5 D5"])).board() fails Clash { shorter: "R1", longer: "R2" }
 }
 
 test "a new chime can't begin another, or begin with one" {
@@ -115,14 +105,14 @@ fn is_to_blame(tune: Chime, in_use: [Chime]) -> Bool {
 }
 
 test "a tune is refused for an overlap just when it's to blame" (tunes: FewTunes, offered: Tune) {
-  var board = Board(samples.rooms_using(tunes), 1)
+  var board = Inn(inns.without_clashes(tunes), minimum: 1).board()
   (tune, in_use) = (offered.chime(), board.entries.map(entry => entry.chime))
-  objection = board.offer(Room { number: 9, name: "new", urgency: :normal, in_use: none }, tune)
+  objection = board.offer(normal("new"), tune)
   if objection is some(:beginning | :too_close) { return }
   expect (objection == :overlap) == is_to_blame(tune, in_use)
 }
 
 test "a tie for the closest chime doesn't depend on the order of the entries" {
-  entries = Board(rooms_with(["C5 D5", "E5 - G5", "G5 - A5"]), 1).entries
-  expect entries[0].closest_among(each(entries, entries.reversed()))?.room.name == "2"
+  entries = Inn(using(["C5 D5", "E5 - G5", "G5 - A5"])).board().entries
+  expect entries[0].closest_among(each(entries, entries.reversed()))?.room.name == "R2"
 }

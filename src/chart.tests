@@ -1,18 +1,15 @@
+import ./inns { Inn, calm, normal, urgent }
 import ./pitch { Pitch }
 import ./viewing { view }
 
-fn chart_of(rooms: Str) -> Text {
-  svg(board.Board(plan.parse("bells: C5\n{rooms}").rooms, 1).entries)
-}
-
 test "later notes are to the right, and higher ones are above" {
-  picture = chart_of("room Hall: calm, C5 G5 - - C5\nroom Loft: urgent, G5 - G5")
+  picture = svg(Inn([calm("Hall", "C5 G5 - - C5"), urgent("Loft", "G5 - G5")]).entries())
   expect picture.count("<circle") == 5
   expect picture.contains("28,146 96,56 302,146 ") and picture.contains("28,56 165,56 ")
 }
 
 test "a single note can be drawn, and a name is escaped" {
-  picture = chart_of("room <Bar & Grill>: calm, C5")
+  picture = svg(Inn([calm("<Bar & Grill>", "C5")]).entries())
   expect picture.count("<circle") == 1 and picture.contains("&lt;Bar &amp; Grill&gt;")
 }
 
@@ -20,27 +17,27 @@ const doorbell = "E5 - G#5 - F#5 - B4 - - - E5 - F#5 - G#5 - E5 - - - "
   + "G#5 - E5 - F#5 - B4 - - - B4 - F#5 - G#5 - E5"
 
 test "a long doorbell leaves every note's name readable" {
-  rooms = """
-    room Front door: calm, {doorbell}
-    room Desk: normal, F4
-    room Kitchen: urgent, D5 G5 A5 E5
-    room Sickroom: urgent, G5 - E5 D5 C5
-    """
-  cards = view(chart_of(rooms)).cards
+  rooms = [
+    calm("Front door", doorbell),
+    normal("Desk", "F4"),
+    urgent("Kitchen", "D5 G5 A5 E5"),
+    urgent("Sickroom", "G5 - E5 D5 C5"),
+  ]
+  cards = view(svg(Inn(rooms).entries())).cards
   expect cards.flat_map(shown => shown.covered_names()) == []
   expect cards[2].circles.map(circle => circle.x) == [28, 96, 165, 233]
   expect cards[3].circles.map(circle => circle.x) == [28, 165, 233, 302]
 }
 
 test "a chime of 15 steps takes a second line, and its gap carries over" {
-  hall = view(chart_of("room Hall: calm, G5{" -".repeat(14)} C5")).cards[0]
+  hall = view(svg(Inn([calm("Hall", "G5{" -".repeat(14)} C5")]).entries())).cards[0]
   expect hall.strokes == [[(28, 56), (302, 128)], [(28, 266), (96, 284)]]
   expect hall.area.height == 308
 }
 
 test "quick notes are readable on the tightest shared scale" {
-  rooms = "room Hall: calm, C5{" -".repeat(13)} G5\nroom Loft: urgent, C#5 C#5 C#5"
-  loft = view(chart_of(rooms)).cards[1]
+  rooms = [calm("Hall", "C5{" -".repeat(13)} G5"), urgent("Loft", "C#5 C#5 C#5")]
+  loft = view(svg(Inn(rooms).entries())).cards[1]
   expect loft.circles.map(circle => circle.x) == [28, 47, 67]
   expect loft.covered_names() == []
 }
@@ -63,7 +60,7 @@ data Sketch { urgency: Urgency, first: Pitch, moves: Moves }
 type Sketches = List<Sketch> where 1 <= it.size <= 7
 
 fn entries_from(sketches: Sketches) -> List<Entry> {
-  List.filled_by(sketches.size, index => {
+  rooms = List.filled_by(sketches.size, index => {
     sketch = sketches[index]
     var bell = sketch.first, steps: List<Pitch?> = [sketch.first]
     for (gap, next) in sketch.moves {
@@ -72,10 +69,10 @@ fn entries_from(sketches: Sketches) -> List<Entry> {
       steps.push(bell)
     }
 
-    in_use = chime.Chime { steps }
-    room = plan.Room { number: index + 1, name: "R{index + 1}", urgency: sketch.urgency, in_use }
-    Entry { room, chime: in_use }
+    inns.room_for("R{index + 1}", sketch.urgency, chime.Chime { steps }.notation())
   })
+
+  Inn(rooms).entries()
 }
 
 test "every note can be read on its own room's card" (sketches: Sketches) {
@@ -136,7 +133,7 @@ const width_of_normal = 3.504
 
 // The space that's left between a name of that width and the word "normal".
 fn clearance(name: Str, width: F64) -> F64 {
-  [title, urgency] = view(chart_of("room {name}: normal, C5")).cards[0].headings
+  [title, urgency] = view(svg(Inn([normal(name, "C5")]).entries())).cards[0].headings
     else panic("a card has two headings")
   F64(urgency.x) - urgency.size * width_of_normal - (F64(title.x) + title.size * width)
 }
@@ -149,7 +146,7 @@ test "a wide name stays clear of the urgency" {
 test "a short name has the full size" {
   name = each("Snug", "Conference room", "桜の間", "\u{301}")
   heading = "<text x=\"16\" y=\"28\" font-size=\"17.0\" fill=\"#2b2620\">{name}</text>"
-  expect chart_of("room {name}: calm, C5").contains(heading)
+  expect svg(Inn([calm(name, "C5")]).entries()).contains(heading)
 }
 
 table Glyph | text: Str  | width: F64 {
@@ -176,7 +173,7 @@ test "any name is shown whole, and clear of the urgency" (runs: Runs) {
   expect clearance(name, runs.sum(((glyph, count)) => glyph.width * F64(count))) >= 4.0
 
   // It doesn't get there by being cut short, or by vanishing.
-  title = view(chart_of("room {name}: normal, C5")).cards[0].headings[0]
+  title = view(svg(Inn([normal(name, "C5")]).entries())).cards[0].headings[0]
   expect title.text == name
   expect title.size == 17.0 or title.size * F64(name.char_count()) >= 90.0
 }

@@ -1,3 +1,5 @@
+import ./inns { Inn, calm }
+
 // The plan's order isn't the alphabet's.
 type Place = snug | kitchen | attic | hall
 
@@ -8,7 +10,7 @@ type Quiz = List<Rang> where 1 <= it.size <= 6
 type Paper = [List<Place>?; 6]
 
 fn marked(key: Str, sheets: Str) -> Text {
-  rooms = plan.parse("bells: C5\n" + Place.all.map(place => "room {place}: calm\n").join("")).rooms
+  rooms = Inn(Place.all.map(place => calm(place.name))).rooms
   read = answers.read_key(key, rooms)
   var pile = answers.Pile()
   pile.add_file(sheets, read)

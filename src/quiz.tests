@@ -1,22 +1,21 @@
+import ./inns { Closings, Inn, calm, normal }
 import ./listening
-import ./samples { Closings, FewTunes }
-
-fn board_of(rooms: Str) -> Board { Board(plan.parse("bells: C5\n{rooms}").rooms, 1) }
+import ./samples { FewTunes }
 
 // Hall and Loft are most like each other, and so are Yard and Well.
-const four_rooms = """
-  room Hall: calm, C5 E5 G5
-  room Loft: calm, E5 G5 - A5
-  room Yard: calm, A5 - E5 - C5 - G5
-  room Well: calm, A5 - E5 - C5 - C5
-  """
+const four_rooms: List<Room> = [
+  calm("Hall", "C5 E5 G5"),
+  calm("Loft", "E5 G5 - A5"),
+  calm("Yard", "A5 - E5 - C5 - G5"),
+  calm("Well", "A5 - E5 - C5 - C5"),
+]
 
 fn answers(all: [Question]) -> List<Text> {
   all.map(question => question.rooms.map(room => room.name).sorted().join(" "))
 }
 
 test "each room is asked alone, and then with the one that it's most like" (seed: Int) {
-  all = questions(board_of(four_rooms), seed)
+  all = questions(Inn(four_rooms).board(), seed)
   expect answers(all[..4]).sorted() == ["Hall", "Loft", "Well", "Yard"]
   expect answers(all[4..]).sorted() == ["Hall Loft", "Well Yard"]
   for index, question in all {
@@ -27,30 +26,30 @@ test "each room is asked alone, and then with the one that it's most like" (seed
 }
 
 test "with an odd number of rooms, only one is in two pairs" (seed: Int) {
-  all = questions(board_of("{four_rooms}\nroom Porch: calm, G5"), seed)
+  all = questions(Inn(four_rooms + [calm("Porch", "G5")]).board(), seed)
   paired = all[5..].flat_map(question => question.rooms.map(room => room.name))
   expect paired.size == 6 and Set.of(paired).size == 5
 }
 
 test "the order depends on the seed" {
-  board = board_of(four_rooms)
+  board = Inn(four_rooms).board()
   expect Set.of(List.filled_by(300, seed => answers(questions(board, seed)[..4]))).size == 24
 }
 
 test "a lone room has no pair, and a room without a chime isn't asked" {
-  board = board_of("room Hall: calm, C5\nroom Loft: calm")
+  board = Inn([calm("Hall", "C5"), calm("Loft")]).board()
   expect answers(questions(board, 1)) == ["Hall"]
 }
 
 test "a desk bell isn't hidden under a doorbell's last note" {
-  board = board_of("room Desk: normal, C5\nroom Front door: normal, E5 - C5")
+  board = Inn([normal("Desk", "C5"), normal("Front door", "E5 - C5")]).board()
   pair = questions(board, each(1..=12))[2]
   expect listening.transcribe(sound.wav(pair.calls, 180), 180) != "E5 - C5"
 }
 
 test "any chimes get their pairs, in which each adds a note" (tunes: FewTunes, seed: Int) {
-  rooms = samples.rooms_using(tunes)
-  pairs = questions(Board(rooms, 1), seed)[rooms.size..]
+  rooms = inns.without_clashes(tunes)
+  pairs = questions(Inn(rooms).board(), seed)[rooms.size..]
   expect pairs.size == if rooms.size < 2 { 0 } else { rooms.size.ceil_div(2) }
   for pair in pairs {
     [first, second] = pair.calls.map(call => {
@@ -67,21 +66,21 @@ test "the quiz and its page are as if the closed rooms weren't there" (
   closings: Closings,
   seed: Int,
 ) {
-  rooms = samples.with_closings(samples.rooms_using(tunes), closings)
+  rooms = Inn(inns.without_clashes(tunes, closings)).rooms
   (whole, open) = (Board(rooms, 1), Board(rooms.filter(room => not room.is_closed), 1))
   all = questions(whole, seed)
   expect all == questions(open, seed) and page(whole, all, "C0DE") == page(open, all, "C0DE")
 }
 
 test "the odd room out isn't paired with a closed one that it's most like" (seed: Int) {
-  inn = plan.parse("bells: C5\n{four_rooms}").closing(["Well"])
+  inn = Inn(four_rooms).plan().closing(["Well"])
   asked = answers(questions(Board(inn.rooms, 1), seed))
   expect asked[..3].sorted() == ["Hall", "Loft", "Yard"]
   expect asked.size == 5 and not asked.any(answer => answer.contains("Well"))
 }
 
 test "the page plays every question, and escapes names" {
-  board = board_of("room <b>'Hall: calm, C5\nroom Loft: calm, E5")
+  board = Inn([calm("<b>'Hall", "C5"), calm("Loft", "E5")]).board()
   html = page(board, questions(board, 1), "C0DE")
   expect html.count("<audio") == 3 and html.count("<input list=") == 4
   expect html.count("<input") == 5 and html.count("<button") == 1
@@ -89,14 +88,13 @@ test "the page plays every question, and escapes names" {
 }
 
 test "but for its code, the page is the same whatever the answers are" {
-  board = board_of(four_rooms)
+  board = Inn(four_rooms).board()
   expect page(board, questions(board, 1), "C0DE") == page(board, questions(board, 2), "C0DE")
 }
 
 // A question about these rooms, which plays nothing.
 fn about(names: [Str]) -> Question {
-  rooms = names.map(name => Room { number: 1, name, urgency: :calm, in_use: none })
-  Question { number: 1, rooms, calls: [] }
+  Question { number: 1, rooms: names.map(name => calm(name)), calls: [] }
 }
 
 fn answer_for(names: [Str]) -> Text {
@@ -110,7 +108,7 @@ test "a room with a plus in its name isn't taken for two" {
 }
 
 test "the page's list of rooms shows where each name ends" {
-  html = page(board_of("room Bar · Grill: calm, C5\nroom Snug: calm, E5"), [], "C0DE")
+  html = page(Inn([calm("Bar · Grill", "C5"), calm("Snug", "E5")]).board(), [], "C0DE")
   expect html.replace("&quot;", `"`).contains(`The rooms are: "Bar · Grill" · Snug.`)
 }
 

@@ -1,6 +1,7 @@
+import ./inns { Closings, Inn, calm, urgent }
 import ./mixing
-import ./samples { Closings, FewTunes }
 import ./plan
+import ./samples { FewTunes }
 
 // Each warning of an imitation that would be right for this room, at a step of 100 ms.
 fn right_warnings(target: Entry, others: [Entry]) -> List<Text> {
@@ -24,7 +25,7 @@ fn right_warnings(target: Entry, others: [Entry]) -> List<Text> {
 }
 
 test "each chime that can be imitated gets one warning, which is right" (tunes: FewTunes) {
-  kept = Board(samples.rooms_using(tunes), 1)
+  kept = Inn(inns.without_clashes(tunes), minimum: 1).board()
   text = warnings(kept.entries, kept.minimum, 100)
   for entry in kept.entries {
     right = right_warnings(entry, kept.entries.filter(other => other != entry))
@@ -35,7 +36,7 @@ test "each chime that can be imitated gets one warning, which is right" (tunes: 
 }
 
 test "a search that was only a sample says so, even if no room has a chime" {
-  room = plan.Room { number: 1, name: "Attic", urgency: :calm, in_use: none }
+  room = calm("Attic")
   tally = Tally { tried: 6000, is_complete: false, beginning: 1000, too_close: 2000, overlap: 3000 }
   expect text(Composition { board: Board([], 1), left_out: [LeftOut { room, tally }] }, 180) == """
     Left without a chime:
@@ -47,14 +48,14 @@ test "a search that was only a sample says so, even if no room has a chime" {
 }
 
 fn report_on(rooms: [plan.Room]) -> Text {
-  text(Composition { board: Board(rooms, 4), left_out: [] }, 100)
+  text(Composition { board: Inn(rooms).board(), left_out: [] }, 100)
 }
 
 test "closed rooms are listed last, and the rest is as if they weren't there" (
   tunes: FewTunes,
   closings: Closings,
 ) {
-  rooms = samples.with_closings(samples.rooms_using(tunes), closings)
+  rooms = inns.without_clashes(tunes, closings)
   open = rooms.filter(room => not room.is_closed)
   if open.is_empty() { return }  // Such a run is refused.
   names = rooms.filter(room => room.is_closed).map(room => room.name)
@@ -63,12 +64,8 @@ test "closed rooms are listed last, and the rest is as if they weren't there" (
 }
 
 test "there's no warning of an imitation that needs a closed room" {
-  inn = plan.parse("""
-    bells: C5
-    room Quick: urgent, C5 E5 G5 A5
-    room High: calm, E5 - A5
-    room Low: calm, C5 - G5
-    """)
+  rooms = [urgent("Quick", "C5 E5 G5 A5"), calm("High", "E5 - A5"), calm("Low", "C5 - G5")]
+  inn = Inn(rooms).plan()
   expect report_on(inn.rooms).contains("Quick can be imitated")
   expect not report_on(inn.closing([each("Quick", "High", "Low")]).rooms).contains("imitated")
 }

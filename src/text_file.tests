@@ -1,13 +1,12 @@
 // Plans, keys and sheets are read alike, apart from the differences that are tested here.
 import ./answers
+import ./inns { Inn, calm }
 import ./plan
 
 const mark = "\u{feff}"
 const not_utf8: List<u8> = [0xe2, 0x82]
 
-fn key_in(file: [u8]) -> answers.Key {
-  answers.read_key(file, plan.parse("bells: C5\nroom Snug: calm").rooms)
-}
+fn key_in(file: [u8]) -> answers.Key { answers.read_key(file, Inn([calm("Snug")]).rooms) }
 
 fn add_sheets(file: [u8]) {
   var pile = answers.Pile()
