@@ -1,17 +1,15 @@
+import ./inns { AnyRooms, Inn, SmallMinimum, calm, closed, normal, room_for, several, urgent }
 import ./overlap
-import ./samples { FewTunes, Tune }
+import ./samples { FewTunes }
 
-fn composed(text: Str, seed: Int = 1) -> Composition { compose(plan.parse(text), seed, 10) }
+fn composed(inn: Inn, seed: Int = 1) -> Composition { compose(inn.plan(), seed, 10) }
 
 fn names(entries: [board.Entry]) -> List<Text> { entries.map(entry => entry.room.name) }
 
-const small_inn = """
-  bells: C5 D5 E5 G5 A5
-  room Garden: calm
-  room Snug: normal
-  room Door: normal, E5 - C5
-  room Kitchen: urgent
-  """
+const small_inn = Inn(
+  [calm("Garden"), normal("Snug"), normal("Door", "E5 - C5"), urgent("Kitchen")],
+  bells: "C5 D5 E5 G5 A5",
+)
 
 test "chimes in use come first, and then the most urgent rooms" {
   result = composed(small_inn)
@@ -25,14 +23,14 @@ test "a seed repeats its chimes, and another seed gives others" {
 }
 
 test "a room is left out only once every candidate has been refused" {
-  result = composed("bells: C5\nminimum difference: 99\nroom A: calm\nroom B: urgent")
+  result = composed(Inn([calm("A"), urgent("B")], minimum: 99))
   expect names(result.board.entries) == ["B"]
   [LeftOut { room, tally }] = result.left_out else panic("one room should be left out")
   expect room.name == "A" and tally.is_complete and tally.too_close == tally.tried
 }
 
 test "a bell that's a call by itself isn't used in a new chime" {
-  result = composed("bells: C5 E5 G5\nroom Bar: calm, E5\nroom A: urgent\nroom B: normal")
+  result = composed(Inn([calm("Bar", "E5"), urgent("A"), normal("B")], bells: "C5 E5 G5"))
   expect result.left_out.is_empty()
   expect result.board.entries[1..].all(entry => not entry.chime.steps.has(64))
 }
@@ -46,56 +44,54 @@ test "a listed bell that's a whole chime in use makes no difference" (
   minimum: SmallMinimum,
   seed: u8,
 ) {
-  var text =
-    "minimum difference: {minimum}\nroom 1: {urgencies[0].name}\nroom 2: {urgencies[1].name}\n"
-  var closed = List<Text>(), replaced = List<Text>(), spare = List<Text>()
+  var rooms: List<Room> = [room_for("1", urgencies[0]), room_for("2", urgencies[1])]
+  var retired = List<Str>(), replaced = List<Text>(), spare = List<Text>()
   for index, bell in ["C5", "E5", "A5"] {
     use = uses[index]
     if use is not (:whole_chime | :closed_room) { spare.push(bell) }
-    if use is :closed_room { closed.push(bell) }
     if use is :being_replaced { replaced.push(bell) }
-    text += match use {
-      :nothing => ""
-      :retired => "retired: {bell}\n"
-      :longer_chime => "room {bell}: calm, {bell} - {bell}\n"
-      else => "room {bell}: calm, {bell}\n"
+    match use {
+      :nothing => {}
+      :whole_chime | :being_replaced => rooms.push(calm(bell, bell))
+      :closed_room => rooms.push(closed(calm(bell, bell)))
+      :retired => retired.push(bell)
+      :longer_chime => rooms.push(calm(bell, "{bell} - {bell}"))
     }
   }
 
   if spare.is_empty() { return }  // A plan needs a bell. This case has a test of its own.
-  inn = plan.parse("bells: C5 E5 A5\n{text}").replacing(replaced).closing(closed)
-  result = compose(inn, seed, 8)
-  fewer = plan.parse("bells: {spare.join(" ")}\n{text}").replacing(replaced).closing(closed)
-  expected = compose(fewer, seed, 8)
+  inn = Inn(rooms, bells: "C5 E5 A5", minimum: minimum, retired: retired)
+  result = compose(inn.plan(replaced), seed, 8)
+  expected = compose(Inn { ..inn, bells: spare.join(" ") }.plan(replaced), seed, 8)
   expect result.board.entries == expected.board.entries and result.left_out == expected.left_out
 }
 
 test "a bell that's only retired, being replaced or part of a chime is still tried" {
-  other = each("retired: E5", "room Desk: urgent, E5", "room Desk: calm, E5 - E5")
-  inn = plan.parse(
-    "bells: C5 E5\nminimum difference: 99\nroom Door: calm, G5 A5\nroom A: urgent\n{other}"
+  rooms: List<Room> = [calm("Door", "G5 A5"), urgent("A")]
+  inn = each(
+    Inn(rooms, bells: "C5 E5", minimum: 99, retired: ["E5"]).plan(),
+    Inn(rooms + [urgent("Desk", "E5")], bells: "C5 E5", minimum: 99).plan(replaced: ["Desk"]),
+    Inn(rooms + [calm("Desk", "E5 - E5")], bells: "C5 E5", minimum: 99).plan(),
   )
-  names: List<Text> = if other.ends_with(", E5") { ["Desk"] } else { [] }
-  expect compose(inn.replacing(names), 1, 64).left_out[0].tally.tried == 1248
+
+  expect compose(inn, 1, 64).left_out[0].tally.tried == 1248
 }
 
 test "if every bell is a whole chime in use, they're all tried and refused" {
-  inn = plan.parse("bells: C5 E5\nroom Desk: calm, C5\nroom Bar: calm, E5\nroom A: urgent")
+  inn = Inn([calm("Desk", "C5"), calm("Bar", "E5"), urgent("A")], bells: "C5 E5").plan()
   expect compose(inn, 1, 64).left_out.map(left => left.tally)
     == [Tally { tried: 1248, is_complete: true, beginning: 1248 }]
 }
 
 test "longer tunes are used if that leaves fewer rooms out" {
-  var text = "bells: C5 E5 G5\nminimum difference: 8\n"
-  for number in 0..3 { text += "room {number}: urgent\n" }
-  inn = plan.parse(text)
+  inn = Inn(several(3, :urgent), bells: "C5 E5 G5", minimum: 8).plan()
   expect make_attempt(inn, :first, 1, 100).left_out.size == 1
   expect compose(inn, 1, 100).left_out.is_empty()
 }
 
 fn shortfall_of(urgencies: [Urgency]) -> List<Int> {
   left_out = urgencies.map(urgency => LeftOut {
-    room: Room { number: 1, name: "A", urgency, in_use: none },
+    room: room_for("A", urgency),
     tally: Tally { tried: 0, is_complete: true },
   })
 
@@ -125,12 +121,10 @@ test "the set is the usual one, unless fewer are left out when the calm rooms go
   minimum: HighMinimum,
   seed: u8,
 ) {
-  var text = "bells: C5 E5 A5\nminimum difference: {minimum}\n"
-  for number in 0..=counts[0] { text += "room Calm {number}: calm\n" }
-  calm_only = plan.parse(text)
-  for number in 0..counts[1] { text += "room Normal {number}: normal\n" }
-  for number in 0..counts[2] { text += "room Urgent {number}: urgent\n" }
-  inn = plan.parse(text)
+  calm_rooms = several(1 + counts[0], :calm)
+  others = several(counts[1], :normal) + several(counts[2], :urgent)
+  calm_only = Inn(calm_rooms, bells: "C5 E5 A5", minimum: minimum).plan()
+  inn = Inn(calm_rooms + others, bells: "C5 E5 A5", minimum: minimum).plan()
 
   urgent_first = [Attempt.first, :second]
   usual = urgent_first.map(attempt => make_attempt(inn, attempt, seed, 2))
@@ -143,28 +137,20 @@ test "the set is the usual one, unless fewer are left out when the calm rooms go
 }
 
 test "chimes start on different bells where they can" {
-  var text = "bells: C5 D5 E5 G5 A5 C6\n"
-  for number in 0..6 { text += "room {number}: urgent\n" }
-  entries = compose(plan.parse(text), each(1..4), 300).board.entries
+  inn = Inn(several(6, :urgent), bells: "C5 D5 E5 G5 A5 C6").plan()
+  entries = compose(inn, each(1..4), 300).board.entries
   expect Set.of(entries.map(entry => entry.chime.notes()[0].pitch)).size >= 5
 }
 
-type Rooms = List<(Urgency, Tune?)> where 1 <= it.size <= 7
-type SmallMinimum = Int where 1 <= it <= 7
-
 test "every rule holds for any small inn" (
-  rooms: Rooms,
+  rooms: AnyRooms,
   retired: FewTunes,
   minimum: SmallMinimum,
   seed: u8,
 ) {
-  var text = "bells: C5 E5 A5\nminimum difference: {minimum}\n"
-  for index, (urgency, tune) in rooms {
-    text += "room {index}: {urgency.name}{tune.map(given => ", " + given.notation()) else ""}\n"
-  }
-
-  for tune in retired { text += "retired: {tune.notation()}\n" }
-  result = compose(plan.parse(text), seed, 2) catch board.Clash { shorter, longer } {
+  var inn = Inn(inns.rooms_from(rooms), bells: "C5 E5 A5", minimum: minimum)
+  inn.retired = retired.map(tune => tune.chime())
+  result = compose(inn.plan(), seed, 2) catch board.Clash { shorter, longer } {
     written = [shorter, longer].map(name => rooms[name.to_int() else -1].1?.notation() else "?")
     expect shorter != longer and written[1].starts_with(written[0])
     return

@@ -67,9 +67,10 @@ pub fn Inn.text(self) -> Text {
   text
 }
 
-// The plan that a run would have, so it fails if reading it or closing its rooms would.
-pub fn Inn.plan(self) -> Plan {
-  plan.parse(@text()).closing(@rooms.filter(room => room.is_closed).map(room => room.name))
+// The plan that a run would compose for, so it fails if that run would be refused before then.
+pub fn Inn.plan(self, replaced: [Text] = []) -> Plan {
+  names_to_close = @rooms.filter(room => room.is_closed).map(room => room.name)
+  plan.parse(@text()).replacing(replaced).closing(names_to_close)
 }
 
 // The chimes in use. Unlike a plan, this may have no rooms, or no open ones.
@@ -87,11 +88,11 @@ pub type SmallMinimum = Int where 1 <= it <= 9
 // Each room's urgency, and any chime that it has in use. The chimes may clash.
 pub type AnyRooms = List<(Urgency, Tune?)> where 1 <= it.size <= 7
 
-// Each room's name is the prefix and then its index.
-pub fn rooms_from(drawn: AnyRooms, prefix: Str = "") -> List<Room> {
+// Each room's name is its index.
+pub fn rooms_from(drawn: AnyRooms) -> List<Room> {
   List.filled_by(drawn.size, index => {
     (urgency, tune) = drawn[index]
-    Room { ..room_for("{prefix}{index}", urgency), in_use: tune?.chime() }
+    Room { ..room_for("{index}", urgency), in_use: tune?.chime() }
   })
 }
 
@@ -100,16 +101,14 @@ pub type Closings = [Bool; 4]
 
 // Rooms that have these tunes in use, leaving out any tune that would clash with an earlier one.
 pub fn without_clashes(tunes: FewTunes, closings: Closings = [false; 4]) -> List<Room> {
-  var kept = List<Chime>()
+  var rooms = List<Room>(), kept = List<Chime>()
   for tune in tunes {
     next = tune.chime()
-    if not kept.any(other => other.is_beginning_of(next) or next.is_beginning_of(other)) {
-      kept.push(next)
-    }
+    if kept.any(other => other.is_beginning_of(next) or next.is_beginning_of(other)) { continue }
+    kept.push(next)
+    room = normal("R{kept.size}", tune.notation())
+    rooms.push(if closings[rooms.size] { closed(room) } else { room })
   }
 
-  notations = kept.map(in_use => in_use.notation())
-  var rooms = using(notations.map(notation => notation[..]))
-  for index, edit room in rooms { room.is_closed = closings[index] }
   rooms
 }

@@ -1,11 +1,10 @@
 import random
 import ./answers
 import ./difference
-import ./samples { Closings, FewTunes, Tune }
+import ./inns { AnyRooms, Closings, Inn, SmallMinimum, calm, closed, urgent }
+import ./samples { FewTunes, Tune }
 
-fn name_for(room: Str) -> Text {
-  wav_name(Room { number: 7, name: room, urgency: :calm, in_use: none })
-}
+fn name_for(room: Str) -> Text { wav_name(Room { ..calm(room), number: 7 }) }
 
 test "any room's name makes a safe file name" {
   expect name_for("Front door") == "07-front-door.wav"
@@ -14,21 +13,13 @@ test "any room's name makes a safe file name" {
   expect name_for("桜".repeat(500)) == "07-{"桜".repeat(26)}.wav"
 }
 
-type Rooms = List<(plan.Urgency, Tune?)> where 1 <= it.size <= 6
-type SmallMinimum = Int where 1 <= it <= 9
-
 test "the saved plan reads back with each room's own chime" (
-  rooms: Rooms,
+  rooms: AnyRooms,
   minimum: SmallMinimum,
   step_ms: plan.StepMs,
 ) {
-  var text = "bells: C5 F#5 Bb5\nminimum difference: {minimum}\nstep: {step_ms}\n"
-  for index, (urgency, tune) in rooms {
-    text += "room #{index}: east, up: {urgency.name}"
-    text += "{tune.map(given => ", " + given.notation()) else ""}\n"
-  }
-
-  inn = plan.parse(text)
+  named = inns.rooms_from(rooms).map(room => Room { ..room, name: "#{room.name}: east, up" })
+  inn = Inn(named, bells: "C5 F#5 Bb5", minimum: minimum, step_ms: step_ms).plan()
   composition = compose.compose(inn, 1, 2) catch _ { return }
   saved = files(inn, composition, 1).first_where(file => file.name == "plan.txt")
   some(File { content: :text(written), .. }) = saved else panic("the plan is saved as text")
@@ -48,8 +39,8 @@ test "no retired chime comes back, however often the plan is saved and reused" (
   minimum: SmallMinimum,
   seed: u8,
 ) {
-  var text = "bells: C5 E5 A5\nminimum difference: {minimum}\n"
-  text += "room A: urgent\nroom B: urgent\nroom C: calm, C5 - E5\n"
+  rooms = [urgent("A"), urgent("B"), calm("C", "C5 - E5")]
+  var text = Inn(rooms, bells: "C5 E5 A5", minimum: minimum).text()
   var remembered = List<Chime>()
   for wanted in runs {
     before = plan.parse(text)
@@ -86,15 +77,10 @@ test "closing rooms drops their sounds, and changes no other room's or the saved
   minimum: SmallMinimum,
   seed: u8,
 ) {
-  kept = samples.with_closings(samples.rooms_using(tunes), closings)
-  var text = "bells: C5 E5 A5\nminimum difference: {minimum}\nroom First: calm\n"
-  for room in kept {
-    text += "room {room.name}: normal, {room.in_use?.notation() else ""}\n"
-  }
-
-  inn = plan.parse("{text}room Last: urgent")
-  names = kept.filter(room => room.is_closed).map(room => room.name)
-  (summer, winter) = (saved_for(inn, seed), saved_for(inn.closing(names), seed))
+  rooms = [calm("First")] + inns.without_clashes(tunes, closings) + [urgent("Last")]
+  inn = Inn(rooms, bells: "C5 E5 A5", minimum: minimum)
+  names = rooms.filter(room => room.is_closed).map(room => room.name)
+  (summer, winter) = (saved_for(plan.parse(inn.text()), seed), saved_for(inn.plan(), seed))
   expect content_of(winter, "plan.txt") == content_of(summer, "plan.txt")
   expect winter.filter(file => file.name.starts_with("rooms/")) == summer.filter(file => {
     file.name.starts_with("rooms/")
@@ -103,10 +89,10 @@ test "closing rooms drops their sounds, and changes no other room's or the saved
 }
 
 test "a closed room has no card, and doesn't set the chart's scales" {
-  open = "room Hall: calm, C5 G5\nroom Loft: urgent, G5 - G5"
-  inn = plan.parse("bells: C5\nroom Barn: calm, C2 - - - - - - - C8\n{open}").closing(["Barn"])
-  expect content_of(saved_for(inn, 1), "chart.svg")
-    == content_of(saved_for(plan.parse("bells: C5\n{open}"), 1), "chart.svg")
+  open: List<Room> = [calm("Hall", "C5 G5"), urgent("Loft", "G5 - G5")]
+  inn = Inn([closed(calm("Barn", "C2 - - - - - - - C8"))] + open)
+  expect content_of(saved_for(inn.plan(), 1), "chart.svg")
+    == content_of(saved_for(Inn(open).plan(), 1), "chart.svg")
 }
 
 // One thing that may differ between two runs for the same inn.
@@ -114,19 +100,22 @@ type Change = nothing | seed(u8) | step | closed | name | chime(Tune) | urgency 
 
 // The files for rooms that have these tunes, or none if the plan is refused.
 fn saved_after(change: Change, first: Tune, others: FewTunes) -> (Plan, List<File>)? {
-  step_ms = if change is :step { 21 } else { 20 }
-  var text = "bells: {if change is :new_bells { "D5" } else { "C5" }}\nstep: {step_ms}\n"
-  text += "room {if change is :name { "Porch" } else { "Door" }}: "
-  text += "{if change is :urgency { "urgent" } else { "calm" }}, "
-  text += "{if change is :chime(tune) { tune.notation() } else { first.notation() }}\n"
-  for room in samples.rooms_using(others) {
-    text += "room {room.name}: calm, {room.in_use?.notation() else ""}\n"
+  var inn = Inn([calm("Door", first.notation())] + inns.without_clashes(others), step_ms: 20)
+  var seed = 1
+  match change {
+    :nothing => {}
+    :seed(other) => seed = other
+    :step => inn.step_ms = 21
+    :closed => inn.rooms[0].is_closed = true
+    :name => inn.rooms[0].name = "Porch"
+    :chime(tune) => inn.rooms[0].in_use = tune.chime()
+    :urgency => inn.rooms[0].urgency = :urgent
+    :new_bells => inn.bells = "D5"
   }
 
-  names: List<Text> = if change is :closed { ["Door"] } else { [] }
-  inn = plan.parse(text).closing(names) catch _ { return none }
-  saved = saved_for(inn, if change is :seed(seed) { seed } else { 1 }) catch _ { return none }
-  (inn, saved)
+  changed = inn.plan() catch _ { return none }
+  saved = saved_for(changed, seed) catch _ { return none }
+  (changed, saved)
 }
 
 fn text_of(saved: [File], name: Str) -> Text {

@@ -1,3 +1,4 @@
+import ./inns
 import ./samples { Tune }
 
 test "a whole plan is read" {
@@ -89,7 +90,7 @@ test "nothing that follows a room on its line takes its name, urgency or chime a
   tune: Tune?,
   extras: List<Extra>,
 ) {
-  line = "room Door: {urgency.name}{tune.map(given => ", " + given.notation()) else ""}"
+  line = inns.line_for(Room { ..inns.room_for("Door", urgency), in_use: tune?.chime() })
   plan = parse("bells: C5\n{line}{extras.map(extra => extra.text).join("")}") catch _ {
     expect not extras.is_empty()
     return

@@ -1,5 +1,6 @@
 // What --out saves, and what happens if it can't.
 import server/scenarios { CommandResult, check_concurrent, read_file, read_file_bytes, run_command }
+import ../inns { Inn, calm }
 import ../main { heard_in, key_in, saved_text, small_inn, with_plan }
 
 test "each room's WAV plays the chime in the report" with scenarios {
@@ -72,9 +73,7 @@ test "the saved plan keeps its comments, and is the same when it's saved again" 
 
 test "the answer key says what each question plays" with scenarios {
   calls = Map.of_pairs([("Hall", "C5"), ("Loft", "E5"), ("Yard", "G5")])
-  var text = "bells: C5\n"
-  for room, bell in calls { text += "room {room}: calm, {bell}\n" }
-  with_plan(text, () => {
+  with_plan(Inn(calls.map((room, bell) => calm(room, bell))).text(), () => {
     expect run_command("inn -o set --seed {each(1, 2)}").exit_code == 0
     key = key_in("set")
     expect key.answers.size == 5 and read_file_bytes("set/quiz/question-06.wav") is none
