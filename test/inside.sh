@@ -1,6 +1,6 @@
 #!/bin/sh
 # Runs the built program, $PROGRAM, on plans in which one chime in use is heard inside another.
-# They have too many bells for src/main.tests.
+# They have too many bells for src/scenes/.
 set -e
 
 # A desk bell is the doorbell's last note.

@@ -2,15 +2,9 @@
 # Runs a large inn through the built program, $PROGRAM, and then feeds its saved plan back in:
 # as it is, to mark its quiz, to replace chimes, and to close rooms.
 set -e
+. "$(dirname "$0")/helpers/floors.sh"
 
-echo 'bells: C5 D5 E5 F5 G5 A5 B5 C6' > inn
-for floor in $(seq 20); do
-  echo "room ${floor}A: urgent"
-  echo "room ${floor}B: normal"
-  echo "room ${floor}C: normal"
-  echo "room ${floor}D: calm"
-done >> inn
-
+inn_with_floors 20 > inn
 "$PROGRAM" inn --out set > first
 test "$(grep -c ' new ' first)" = 80
 test "$(ls set/rooms | wc -l)" -eq 80
