@@ -1,5 +1,5 @@
-// Reads a saved answer key, and the listeners' sheets that are marked against it. README.md
-// describes the files.
+// Reads a saved answer key, and the listeners' sheets that are marked against it. README.md and
+// NOTES.md describe the files.
 import unicode
 import ./naming { name_key, split_names }
 import ./plan { Room, RoomNumber }

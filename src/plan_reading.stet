@@ -1,4 +1,4 @@
-// Reads a plan's file, which README.md describes.
+// Reads a plan's file, which README.md and NOTES.md describe.
 part of plan
 
 // What has been read so far.
