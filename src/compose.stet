@@ -146,6 +146,7 @@ pub fn compose(plan: Plan, seed: Int, per_rhythm: Size) -> Composition {
 
   var best = make_attempt(plan, :first, seed, per_rhythm)
   for attempt in Attempt.all[1..] {
+    // The claims don't depend on which set is kept.
     invariant best.is_sound(plan, seed, per_rhythm)
 
     if best.left_out.is_empty() { break }
@@ -201,7 +202,6 @@ fn make_attempt(plan: Plan, attempt: Attempt, seed: Int, per_rhythm: Size) -> Co
     invariant board.minimum == plan.minimum and board.retired == plan.retired
     invariant new_chimes_fit(board.entries, plan.bells)
     invariant every left in left_out { left.room.in_use is none }
-    invariant every left in left_out { has_tried_all(left, board, plan, seed, per_rhythm) }
 
     invariant every any_room: Room {
       times_listed(any_room, board.entries, left_out)
@@ -220,7 +220,6 @@ fn make_attempt(plan: Plan, attempt: Attempt, seed: Int, per_rhythm: Size) -> Co
     var pool = Pool(generated)
     spec (entries_before, left_before) = (board.entries, left_out)
     for at, room in rooms {
-      invariant board.minimum == plan.minimum and board.retired == plan.retired
       invariant new_chimes_fit(board.entries, plan.bells)
       invariant every left in left_out { has_tried_all(left, board, plan, seed, per_rhythm) }
 

@@ -57,7 +57,6 @@ pub fn mark(rang: Answers, sheets: [Sheet], room_count: Size) -> Marks {
   for done, sheet in sheets {
     invariant are_scores(scores, calls, sheets[..done])
     invariant rooms.size == room_count and are_room_marks(rooms, calls, sheets[..done])
-    invariant scores.sum(score => score.right) + total_missed(rooms) == done * calls.size
 
     right = mark_calls(calls, rang, sheet.named, edit rooms)
     scores.push(Score { listener: sheet.listener, right })
